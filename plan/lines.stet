@@ -1,0 +1,106 @@
+// Cuts a bitmap into lines of nine rows, and turns each line into firings.
+import masks
+import ../bitmap { Bitmap, Height, max_columns }
+import ../printer { Direction, Firing, Offset, Position, pin_count, steps_per_column }
+
+pub type Column = Int where 0 <= it < max_columns
+
+// The nine rows from `row` down. Its leftmost dot is in column `first`, and its rightmost in
+// `last`.
+pub data Line { row: Height, first: Column, last: Column }
+
+// Returns where the carriage has to be for a dot to land in a column.
+pub fn firing_position(column: Column, direction: Direction, offset: Offset) -> Position {
+  match direction {
+    :rightward => i16(column * steps_per_column)
+    :leftward => i16(column * steps_per_column - offset)
+  }
+}
+
+// Starts each line at the next row that has a dot, which gives the fewest lines that there can be.
+pub simd fn find_lines(dots: Bitmap) -> List<Line> {
+  var lines = List<Line>(), row = 0
+  while row < dots.height {
+    if is_blank(dots.row_words(row)) {
+      row += 1
+      continue
+    }
+
+    var inked = [u64(0); max_columns / 64]
+    edit merged = inked[..dots.words_per_row()]
+    for each_row in row..min(row + pin_count, dots.height) {
+      for at, word in dots.row_words(each_row) { merged[at] |= word }
+    }
+
+    left = merged.find_where(word => word != 0) else panic("the top row has a dot")
+    right = merged.find_last_where(word => word != 0) else panic("the top row has a dot")
+    lines.push(Line {
+      row,
+      first: 64 * left + merged[left].trailing_zeros(),
+      last: 64 * right + merged[right].bit_width() - 1,
+    })
+
+    row += pin_count
+  }
+
+  lines
+}
+
+inline fn is_blank(words: [u64]) -> Bool {
+  var merged: u64 = 0
+  for word in words { merged |= word }
+  merged == 0
+}
+
+// Writes a firing to the start of `out` for each column of the line that has a dot, in the order
+// that the carriage meets them. Returns how many there are.
+pub simd fn write_firings(
+  dots: Bitmap,
+  line: Line,
+  direction: Direction,
+  offset: Offset,
+  edit out: [Firing],
+) -> Size {
+  require out.size >= dots.width
+
+  var count: Size = 0
+  rows = min(pin_count, dots.height - line.row)
+  for word in line.first / 64..=line.last / 64 {
+    var block = [u64(0); pin_count], inked: u64 = 0
+    for pin in 0..rows {
+      block[pin] = dots.row_words(line.row + pin)[word]
+      inked |= block[pin]
+    }
+
+    if inked == 0 { continue }
+    columns = transpose(block)
+    while inked != 0 {
+      at = masks.first_set_bit(inked)
+      position = firing_position(64 * word + at, direction, offset)
+      out[count] = Firing { position, pins: columns[at] }
+      count += 1
+      inked = masks.clear_first_set_bit(inked)
+    }
+  }
+
+  if direction is :leftward { out[..count].reverse() }
+  count
+}
+
+// Turns nine rows of 64 dots into 64 columns of nine, 16 columns to a vector.
+inline fn transpose(rows: [u64; pin_count]) -> [u16; 64] {
+  var columns = [u16(0); 64]
+  for quarter in 0..4 {
+    var pins = [u16(0); 16]
+    for pin in 0..pin_count {
+      bits = u16.wrap(rows[pin] >> (16 * quarter))
+      for k in 0..16 {
+        pins[k] |= if (bits & (u16(1) << k)) != 0 { u16(1) << pin } else { 0 }
+      }
+    }
+
+    for k in 0..16 { columns[16 * quarter + k] = pins[k] }
+  }
+
+  columns
+}

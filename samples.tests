@@ -1,0 +1,51 @@
+// Generated forms for the tests.
+import random
+import ./bitmap { Bitmap }
+
+pub const sketch_columns = 200
+pub const sketch_rows = 40
+
+type SketchColumn = Int where 0 <= it < sketch_columns
+type SketchRow = Int where 0 <= it < sketch_rows
+
+// Solid and speckled patches make heat, and stripes space a pin's dots evenly.
+pub type Texture = solid | speckled(u8) | sparse(u8) | striped(Spacing)
+type Spacing = Int where 2 <= it <= 12
+
+pub data Patch {
+  corner: (SketchColumn, SketchRow),
+  opposite: (SketchColumn, SketchRow),
+  texture: Texture,
+}
+
+type Patches = List<Patch> where it.size <= 6
+
+pub data Sketch { patches: Patches }
+
+pub fn Sketch.dots(self) -> Set<(Int, Int)> {
+  var dots = Set<(Int, Int)>()
+  for patch in @patches {
+    ((x0, y0), (x1, y1)) = (patch.corner, patch.opposite)
+    var rng = random.new(if patch.texture is :speckled(seed) | :sparse(seed) { seed } else { 0 })
+    for row in min(y0, y1)..=max(y0, y1) {
+      for column in min(x0, x1)..=max(x0, x1) {
+        is_inked = match patch.texture {
+          :solid => true
+          :speckled(_) => rng.below(2) == 0
+          :sparse(_) => rng.below(40) == 0
+          :striped(spacing) => (column + row) % spacing == 0
+        }
+
+        if is_inked { dots.add((column, row)) }
+      }
+    }
+  }
+
+  dots
+}
+
+pub fn Sketch.bitmap(self) -> Bitmap {
+  var bitmap = Bitmap.blank(sketch_columns, sketch_rows)
+  for (column, row) in @dots() { bitmap.set(column, row) }
+  bitmap
+}
