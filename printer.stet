@@ -23,6 +23,9 @@ pub const max_offset = 64
 // A time in microseconds.
 pub type Micros = Int where 0 <= it < 1 << 32
 
+// The microseconds that a motor takes for each step or row.
+pub type Pace = Int where 1 <= it < 1 << 32
+
 // Heat is measured by the microseconds that the head takes to shed it. So the head loses one unit
 // in each microsecond, printing or not, until it's cold at 0.
 pub type Heat = Int where 0 <= it < 1 << 32
@@ -36,9 +39,9 @@ pub data Profile {
   // How many steps to the right of the carriage a dot lands in a leftward pass.
   offset: Offset = 3,
 
-  fastest_pace: Micros = 100,   // The least time for each step of a pass.
-  move_pace: Micros = 40,       // The time for each step of a move.
-  feed_pace: Micros = 2500,     // The time for each row of a feed.
+  fastest_pace: Pace = 100,     // The least time for each step of a pass.
+  move_pace: Pace = 40,         // The time for each step of a move.
+  feed_pace: Pace = 2500,       // The time for each row of a feed.
   start_time: Micros = 20_000,  // The time from a pass's command to its first step.
   recovery: Micros = 800,       // The least time between two firings of one pin.
 
@@ -54,9 +57,9 @@ pub type Direction = rightward | leftward
 
 pub data Firing { position: Position, pins: Pins }
 
-// One run of the carriage at a steady pace, in microseconds for each step. It starts where the
-// carriage is, fires at each position in turn, and stops at the last.
-pub data Pass { direction: Direction, pace: Micros, firings: [Firing] }
+// One run of the carriage at a steady pace. It starts where the carriage is, fires at each position
+// in turn, and stops at the last.
+pub data Pass { direction: Direction, pace: Pace, firings: [Firing] }
 
 pub type Command =
   | home            // Takes the carriage to position 0, from wherever it is.

@@ -1,6 +1,7 @@
-// Generated forms for the tests.
+// Generated forms and lines for the tests.
 import random
 import ./bitmap { Bitmap }
+import ./printer { Direction, Firing }
 
 pub const sketch_columns = 200
 pub const sketch_rows = 40
@@ -48,4 +49,21 @@ pub fn Sketch.bitmap(self) -> Bitmap {
   var bitmap = Bitmap.blank(sketch_columns, sketch_rows)
   for (column, row) in @dots() { bitmap.set(column, row) }
   bitmap
+}
+
+// One column of a line, and how far it is from the one before.
+pub data Stroke { columns_on: Advance, pins: SomePins }
+
+type Advance = Int where 1 <= it <= 5
+type SomePins = u16 where 1 <= it < 512
+
+pub fn firings_of(strokes: [Stroke], direction: Direction) -> List<Firing> {
+  var firings = List<Firing>(), column = 0
+  for stroke in strokes {
+    column += stroke.columns_on
+    firings.push(Firing { position: i16(4 * column), pins: stroke.pins })
+  }
+
+  if direction is :leftward { firings.reverse() }
+  firings
 }

@@ -1,0 +1,49 @@
+import ../samples { Stroke, firings_of }
+import ../printer { Direction }
+
+fn at_columns(columns: [(Int, u8)]) -> List<Firing> {
+  columns.map(((column, pins)) => Firing { position: i16(4 * column), pins })
+}
+
+fn lets_pins_recover(firings: [Firing], pace: Int, recovery: Int) -> Bool {
+  for at, later in firings {
+    for earlier in firings[..at] {
+      time = (Int(later.position) - Int(earlier.position)).abs() * pace
+      if (earlier.pins & later.pins) != 0 and time < recovery { return false }
+    }
+  }
+
+  true
+}
+
+test "only a pin that fires twice in a row slows the usual printer" {
+  expect safe_pace(at_columns([(0, 1), (1, 2), (2, 1)]), Profile {}) == 100
+  expect safe_pace(at_columns([(0, 1), (1, 3)]), Profile {}) == 200
+  expect safe_pace(at_columns([(0, 1)]), Profile {}) == 100
+}
+
+test "a repeat is found behind the other pins' firings, however slow the recovery" {
+  firings = at_columns([(0, 1), (1, 2), (2, 4), (3, 8), (4, 16), (5, 1)])
+  expect safe_pace(firings, Profile { recovery: 4001 }) == 201
+  expect safe_pace(firings, Profile { recovery: 4_000_000_000, fastest_pace: 1 }) == 200_000_000
+}
+
+test "the pace is the fastest that lets every pin recover" (
+  strokes: List<Stroke>,
+  direction: Direction,
+  recovery: u16,
+  fastest: u8,
+) {
+  firings = firings_of(strokes, direction)
+  profile = Profile { recovery, fastest_pace: Int(fastest) + 1 }
+  pace = safe_pace(firings, profile)
+  expect pace >= profile.fastest_pace and lets_pins_recover(firings, pace, recovery)
+  expect pace == profile.fastest_pace or not lets_pins_recover(firings, pace - 1, recovery)
+}
+
+test "a gap is skipped just when that saves time" {
+  // Starting takes 20,000 microseconds, and a move saves 240 in each column.
+  firings = at_columns([(0, 1), (83, 1), (167, 1), (400, 1)])
+  expect count_before_gap(firings, Profile {}) == 2
+  expect count_before_gap(firings, Profile { move_pace: each(100, 500), start_time: 0 }) == 4
+}
