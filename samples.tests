@@ -1,7 +1,7 @@
-// Generated forms and lines for the tests.
+// Generated forms, lines and printers for the tests.
 import random
 import ./bitmap { Bitmap }
-import ./printer { Direction, Firing }
+import ./printer { Direction, Firing, Offset, Profile }
 
 pub const sketch_columns = 200
 pub const sketch_rows = 40
@@ -66,4 +66,44 @@ pub fn firings_of(strokes: [Stroke], direction: Direction) -> List<Firing> {
 
   if direction is :leftward { firings.reverse() }
   firings
+}
+
+// The figures of a printer that's weak enough for a sketch to overheat it.
+pub data Figures {
+  offset: Offset,
+  fastest_pace: u8,
+  move_pace: u8,
+  feed_pace: u8,
+  start_time: u16,
+  recovery: u16,
+  strike_heat: u16,
+  resume_heat: u16,
+  headroom: u16,
+}
+
+pub fn Figures.profile(self) -> Profile {
+  Profile {
+    columns: sketch_columns,
+    rows: sketch_rows,
+    offset: @offset,
+    fastest_pace: Int(@fastest_pace) + 1,
+    move_pace: Int(@move_pace) + 1,
+    feed_pace: Int(@feed_pace) + 1,
+    start_time: @start_time,
+    recovery: @recovery,
+    strike_heat: @strike_heat,
+    resume_heat: @resume_heat,
+    heat_limit: Int(@resume_heat) + 9 * Int(@strike_heat) + @headroom,
+  }
+}
+
+pub fn struck_dots(sheet: Bitmap) -> Set<(Int, Int)> {
+  var dots = Set<(Int, Int)>()
+  for row in 0..sheet.height {
+    for column in 0..sheet.width {
+      if sheet.has_dot(column, row) { dots.add((column, row)) }
+    }
+  }
+
+  dots
 }
