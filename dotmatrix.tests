@@ -1,0 +1,140 @@
+import ./printer { Printer }
+import ./samples { Figures, Sketch, struck_dots }
+import ./simulator { Simulator }
+
+const small = Profile { columns: 3, rows: 10 }
+
+fn form(name: Str, rows: [Str]) -> Form { Form { name, dots: Bitmap.from_picture(rows) } }
+
+fn two_receipts() -> List<Form> {
+  [form("Receipt 1", ["#.#"]), form("Receipt 2", ["##", "", "", "", "", "", "", "", "", ".##"])]
+}
+
+fn outcome(edit driver: Driver, edit simulator: Simulator, forms: [Form]) -> Stopped? {
+  with Printer = edit simulator { driver.print(forms) } catch Stopped(stopped) { return stopped }
+  none
+}
+
+fn stopped_after(events: Size, fault: Fault) -> Stopped? {
+  var driver = Driver.new(small), simulator = Simulator.new(small)
+  simulator.fail_after(events, fault)
+  outcome(edit driver, edit simulator, two_receipts())
+}
+
+test "each form of a batch gets its own sheet" with Printer = Simulator.new(small) {
+  var driver = Driver.new(small)
+  driver.print(two_receipts() + [form("Blank", [])])
+  expect Printer.sheets.map(struck_dots)
+    == [Set.of([(0, 0), (2, 0)]), Set.of([(0, 0), (1, 0), (1, 9), (2, 9)]), Set<(Int, Int)>()]
+}
+
+type HomeCounter { count: Int = 0 }
+
+HomeCounter is Printer {
+  fn run(edit self, command: printer.Command) -> Printer.run {
+    if command is :home { @count += 1 }
+    :done
+  }
+}
+
+test "the carriage is only homed once while all goes well" with Printer = HomeCounter {} {
+  var driver = Driver.new(small)
+  driver.print([])
+  expect Printer.run never called
+  driver.print(two_receipts())
+  driver.print(two_receipts())
+  expect Printer.count == 1
+}
+
+test "a form that's too large stops the batch before it starts"
+    with Printer = Simulator.new(small) {
+  var driver = Driver.new(small)
+  large = Form { name: "Ledger", dots: each(Bitmap.blank(4, 10), Bitmap.blank(3, 11)) }
+  expect driver.print(two_receipts() + [large]) fails TooLarge { at: 2, name: "Ledger" }
+  expect Printer.run never called
+}
+
+// Homing and loading are events 0 to 3, the first receipt's pass is 4 to 7, and its eject 8 and 9.
+test "the report names the form to print again, and says whether a copy is spoiled" {
+  expect "{try stopped_after(each(0..4), :paper_out)}"
+    == "the paper ran out: nothing is spoiled, so print again from Receipt 1"
+  expect "{try stopped_after(each(4..8), :power_dip)}"
+    == "the power dipped: void the spoiled copy of Receipt 1, and print again from that form"
+}
+
+test "a form that sticks on its way out isn't asked for again" {
+  expect stopped_after(each(8, 9), :power_dip)
+    == Stopped { fault: :power_dip, completed: 1, reprint: :unstarted("Receipt 2") }
+
+  var driver = Driver.new(small), simulator = Simulator.new(small)
+  simulator.fail_after(8, :no_answer)
+  stopped = try outcome(edit driver, edit simulator, two_receipts()[..1])
+  expect stopped.completed == 1
+  expect "{stopped}" == "the printer didn't answer, but every form is complete"
+}
+
+test "a late or canceled answer stops the batch" with Printer = Simulator.new(small) {
+  var driver = Driver.new(small)
+  Printer.run.answer_next(each(:timed_out, :canceled, :malformed))
+  expect driver.print(two_receipts()) fails Stopped { fault: :no_answer, completed: 0, .. }
+  expect Printer.run.calls.size == 1
+}
+
+// A fault, and whether it also restarts the program.
+data Mishap { after_events: u16, fault: Fault, restarts: Bool }
+
+// Does as each report says until the batch is done. The sheets that the clerk neither voids nor
+// finds blank have to be the forms, each once and in order.
+fn print_despite(mishaps: [Mishap], forms: [Form], profile: Profile) {
+  var driver = Driver.new(profile)
+  var simulator = Simulator.new(profile)
+  var done = 0
+  var kept = List<Bitmap>()
+  for attempt in 0..=mishaps.size {
+    mishap = mishaps.get(attempt)
+      else Mishap { after_events: 0, fault: :paper_out, restarts: false }
+    simulator.fail_after(
+      if attempt < mishaps.size { mishap.after_events } else { 1 << 40 },
+      mishap.fault,
+    )
+    loaded = simulator.sheets.size
+    stopped = outcome(edit driver, edit simulator, forms[done..])
+    completed = stopped?.completed else (forms.size - done)
+    done += completed
+    kept.extend(simulator.sheets[loaded..loaded + completed])
+    others = simulator.sheets[loaded + completed..]
+    if stopped is some(report) {
+      expect report.fault == mishap.fault
+      match report.reprint {
+        :spoiled(name) => { expect name == forms[done].name and others.size == 1 }
+        :unstarted(name) => {
+          expect name == forms[done].name and others.all(sheet => struck_dots(sheet).is_empty())
+        }
+        :nothing => { expect done == forms.size and others.is_empty() }
+      }
+    }
+
+    if mishap.restarts { driver = Driver.new(profile) }
+  }
+
+  expect kept.map(struck_dots) == forms.map(each_form => struck_dots(each_form.dots))
+}
+
+test "a fault at any moment costs no form and repeats none, on a head that runs hot" {
+  hot = Profile { ..small, start_time: 300, strike_heat: 5000, heat_limit: 45_000, resume_heat: 0 }
+  solid = form("Solid", List.filled(10, "###"[..]))
+  (fault, restarts) = (each(Fault.all), each(false, true))
+  for after_events in 0..100 {
+    mishap = Mishap { after_events: u16(after_events), fault, restarts }
+    print_despite([mishap], [solid] + two_receipts(), hot)
+  }
+}
+
+type Sketches = List<Sketch> where it.size <= 3
+type Mishaps = List<Mishap> where it.size <= 4
+
+test "any batch survives any faults" (sketches: Sketches, mishaps: Mishaps, figures: Figures) {
+  forms =
+    List.filled_by(sketches.size, at => Form { name: "Form {at}", dots: sketches[at].bitmap() })
+  print_despite(mishaps, forms, figures.profile())
+}
