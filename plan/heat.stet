@@ -5,6 +5,14 @@ import ./pace { distance }
 // The first `count` firings can be one pass, after this rest. They leave the head at `heat_after`.
 pub data Allowance { count: Size, rest: Micros, heat_after: Heat }
 
+// The heat of a head that starts at `start`, just after the first `count` firings of a pass.
+spec fn level_after(count: Int, firings: [Firing], pace: Int, start: Int, strike_heat: Int) -> Int {
+  if count <= 0 or count > firings.size { return start }
+  steps = Int(firings[count - 1].position) - firings[max(count - 2, 0)].position
+  cooled = level_after(count - 1, firings, pace, start, strike_heat) - max(steps, -steps) * pace
+  max(cooled, 0) + firings[count - 1].pins.count_ones() * strike_heat
+}
+
 // Decides how much of a run of firings the next pass takes. `heat` is what the head would have at
 // the first firing if it didn't rest.
 //
@@ -13,11 +21,41 @@ pub data Allowance { count: Size, rest: Micros, heat_after: Heat }
 pub fn allowance(firings: [Firing], pace: Pace, heat: Heat, profile: Profile) -> Allowance {
   require not firings.is_empty()
 
+  // Every pass gets something done.
+  claim 1 <= result.count <= firings.size
+
+  // No firing takes the head over its limit, and the estimate that's handed on is exact.
+  claim every count in 1..=result.count {
+    level_after(count, firings, pace, heat - result.rest, profile.strike_heat) <= profile.heat_limit
+  }
+
+  claim result.heat_after
+    == level_after(result.count, firings, pace, heat - result.rest, profile.strike_heat)
+
+  // The head never rests to below `resume_heat`.
+  claim result.rest <= max(heat - profile.resume_heat, 0)
+
   // `level` follows a head that starts at `resume_heat` at most. `rise` is the heat that was added
   // less the heat that was shed, which is the change in a head too warm to go cold on the way.
   var level: Int = min(heat, profile.resume_heat), rise = 0, highest_rise = 0
   var count: Size = 0, previous = firings[0]
-  for firing in firings {
+  spec coolest = level
+  for at, firing in firings {
+    invariant count == at and previous == firings[max(at - 1, 0)]
+    invariant if at == 0 { level == coolest and rise == 0 and highest_rise == 0 }
+    invariant 0 <= level <= profile.heat_limit and coolest + rise <= level
+    invariant 0 <= highest_rise <= profile.heat_limit - coolest and rise <= highest_rise
+    invariant every start in coolest..=heat {
+      level_after(at, firings, pace, start, profile.strike_heat) == max(level, start + rise)
+    }
+
+    invariant every start in coolest..=heat {
+      every done in 1..=at {
+        level_after(done, firings, pace, start, profile.strike_heat)
+          <= max(profile.heat_limit, start + highest_rise)
+      }
+    }
+
     shed = distance(previous, firing) * pace
     added = firing.pins.count_ones() * profile.strike_heat
     next_level = max(level - shed, 0) + added
