@@ -11,6 +11,9 @@ pub data Line { row: Height, first: Column, last: Column }
 
 // Returns where the carriage has to be for a dot to land in a column.
 pub fn firing_position(column: Column, direction: Direction, offset: Offset) -> Position {
+  // The dot lands on its column, whichever way the head is going.
+  claim result + (if direction is :leftward { offset } else { 0 }) == column * steps_per_column
+
   match direction {
     :rightward => i16(column * steps_per_column)
     :leftward => i16(column * steps_per_column - offset)

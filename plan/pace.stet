@@ -6,9 +6,24 @@ type Steps = Int where 0 <= it < 1 << 16
 // The steps from one firing to another.
 pub fn distance(a: Firing, b: Firing) -> Steps { (Int(a.position) - Int(b.position)).abs() }
 
+spec fn apart(a: Firing, b: Firing) -> Int {
+  max(Int(a.position) - b.position, Int(b.position) - a.position)
+}
+
+// The firings are in order, with at most one for each column.
+spec fn is_spaced(firings: [Firing]) -> Bool {
+  every later in 0..firings.size {
+    every earlier in 0..later {
+      apart(firings[earlier], firings[later]) >= (later - earlier) * steps_per_column
+    }
+  }
+}
+
 // Returns how many firings come before the first gap that's quicker to skip, by stopping, moving
 // and starting again, than to cross in a pass.
 pub fn count_before_gap(firings: [Firing], profile: Profile) -> Size {
+  claim min(1, firings.size) <= result <= firings.size
+
   saved_per_step = profile.fastest_pace - profile.move_pace
   for at in 1..firings.size {
     if distance(firings[at - 1], firings[at]) * saved_per_step > profile.start_time { return at }
@@ -20,6 +35,19 @@ pub fn count_before_gap(firings: [Firing], profile: Profile) -> Size {
 // Returns the fastest pace at which every pin recovers before it fires again. Slowing down once
 // takes no longer than sharing the dots among several passes would, and it adds no travel.
 pub fn safe_pace(firings: [Firing], profile: Profile) -> Pace {
+  claim result >= profile.fastest_pace
+
+  // No pin fires again before its recovery time.
+  claim if is_spaced(firings) {
+    every later in 0..firings.size {
+      every earlier in 0..later {
+        if (firings[earlier].pins & firings[later].pins) != 0 {
+          apart(firings[earlier], firings[later]) * result >= profile.recovery
+        }
+      }
+    }
+  }
+
   reach = profile.recovery.ceil_div(profile.fastest_pace)
   closest = closest_repeat(firings, u32(reach))
   if closest < reach { profile.recovery.ceil_div(closest) } else { profile.fastest_pace }
@@ -30,9 +58,20 @@ pub fn safe_pace(firings: [Firing], profile: Profile) -> Pace {
 // It compares each firing with the next, then each with the next but one, and so on, since those
 // loops have no branches. Firings are at least a column apart, so one round is usually enough.
 simd fn closest_repeat(firings: [Firing], reach: u32) -> u32 {
+  claim if is_spaced(firings) { repeats_are_apart(firings, firings.size, result) }
+
   var closest = reach, lag = 1
   while lag < firings.size and lag * steps_per_column < closest {
+    invariant repeats_are_apart(firings, lag, closest)
+    spec before = closest
     for at in lag..firings.size {
+      invariant closest <= before
+      invariant every later in lag..at {
+        if (firings[later - lag].pins & firings[later].pins) != 0 {
+          apart(firings[later - lag], firings[later]) >= closest
+        }
+      }
+
       (earlier, later) = (firings[at - lag], firings[at])
       steps = u32(distance(earlier, later))
       closest = min(closest, if (earlier.pins & later.pins) != 0 { steps } else { reach })
@@ -42,4 +81,15 @@ simd fn closest_repeat(firings: [Firing], reach: u32) -> u32 {
   }
 
   closest
+}
+
+// Firings of one pin that are fewer than `lag` places apart in the list are `steps` apart or more.
+spec fn repeats_are_apart(firings: [Firing], lag: Int, steps: Int) -> Bool {
+  every later in 0..firings.size {
+    every earlier in 0..later {
+      if later - earlier < lag and (firings[earlier].pins & firings[later].pins) != 0 {
+        apart(firings[earlier], firings[later]) >= steps
+      }
+    }
+  }
 }
