@@ -6,7 +6,7 @@ pub module
 
 import ./bitmap
 import ./plan/planner { Head }
-import ./printer
+import ./printer { Printer }
 
 pub type Bitmap = bitmap.Bitmap
 pub type Profile = printer.Profile
@@ -49,7 +49,42 @@ pub fn Driver.new(profile: Profile = Profile {}) -> Driver { Driver { profile } 
 
 // Prints each form on fresh paper, in order, and stops at the first fault. Once that's put right,
 // call this again with `forms[stopped.completed..]`.
-pub fn Driver.print(edit self, forms: [Form]) fails TooLarge | Stopped uses printer.Printer {
+pub fn Driver.print(edit self, forms: [Form]) fails TooLarge | Stopped uses Printer {
+  // A batch is refused just when a form doesn't fit, and then the printer isn't touched.
+  claim (fails TooLarge(_)) == any form in forms {
+    form.dots.width > @profile.columns or form.dots.height > @profile.rows
+  }
+
+  claim if fails TooLarge(_) { Printer.run never called }
+
+  // Nothing is sent after a fault, and every fault is reported.
+  claim before Printer.run(_) {
+    every Printer.run(_) returned answer { answer is :done }
+  }
+
+  claim (fails Stopped(_)) == any Printer.run(_) returned answer { answer is not :done }
+
+  // The forms are struck in order, and one counts as complete just when that has succeeded.
+  claim before Driver.strike(_, dots, _) {
+    Driver.strike.calls.size < forms.size and dots == forms[Driver.strike.calls.size].dots
+  }
+
+  claim if succeeds {
+    Driver.strike.calls.size == forms.size and not Driver.strike failed _
+  }
+
+  claim if fails Stopped(stopped) {
+    stopped.completed == Driver.strike.calls.size - (if Driver.strike failed _ { 1 } else { 0 })
+  }
+
+  // The report names the first form that isn't complete.
+  claim if fails Stopped(stopped) {
+    match stopped.reprint {
+      :spoiled(name) | :unstarted(name) => forms.get(stopped.completed)?.name == name
+      :nothing => stopped.completed == forms.size
+    }
+  }
+
   for at, form in forms {
     if form.dots.width > @profile.columns or form.dots.height > @profile.rows {
       fail TooLarge { at, name: form.name }
@@ -79,6 +114,16 @@ pub fn Driver.print(edit self, forms: [Form]) fails TooLarge | Stopped uses prin
 
 // Loads a fresh form and strikes its dots. Sets `is_marked` before the first pass is sent.
 fn Driver.strike(edit self, dots: Bitmap, edit is_marked: Bool) fails Fault {
+  // No dot is struck until a fresh form is in, and no pass goes unnoted.
+  claim before Printer.run(command) {
+    if command is :pass(_) {
+      any Printer.run(sent) returned answer { sent is :load and answer is :done }
+    }
+  }
+
+  claim is_marked == (old is_marked or any Printer.run(sent) returned _ { sent is :pass(_) })
+  claim fails == any Printer.run(_) returned answer { answer is not :done }
+
   // The head is only put back if all goes well, since a fault leaves its position and heat unknown.
   var head = @head.take() else {
     send(:home)
@@ -95,7 +140,7 @@ fn Driver.strike(edit self, dots: Bitmap, edit is_marked: Bool) fails Fault {
 }
 
 fn send(command: printer.Command) fails Fault {
-  match printer.Printer.run(command) {
+  match Printer.run(command) {
     :done => {}
     :paper_out => fail Fault.paper_out
     :power_dip => fail Fault.power_dip

@@ -63,6 +63,7 @@ simd fn closest_repeat(firings: [Firing], reach: u32) -> u32 {
   var closest = reach, lag = 1
   while lag < firings.size and lag * steps_per_column < closest {
     invariant repeats_are_apart(firings, lag, closest)
+
     spec before = closest
     for at in lag..firings.size {
       invariant closest <= before
