@@ -42,9 +42,10 @@ pub fn allowance(firings: [Firing], pace: Pace, heat: Heat, profile: Profile) ->
   spec coolest = level
   for at, firing in firings {
     invariant count == at and previous == firings[max(at - 1, 0)]
-    invariant if at == 0 { level == coolest and rise == 0 and highest_rise == 0 }
     invariant 0 <= level <= profile.heat_limit and coolest + rise <= level
     invariant 0 <= highest_rise <= profile.heat_limit - coolest and rise <= highest_rise
+
+    // The rest isn't known yet, so these speak of every heat that it could leave the head with.
     invariant every start in coolest..=heat {
       level_after(at, firings, pace, start, profile.strike_heat) == max(level, start + rise)
     }

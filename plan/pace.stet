@@ -62,16 +62,12 @@ simd fn closest_repeat(firings: [Firing], reach: u32) -> u32 {
 
   var closest = reach, lag = 1
   while lag < firings.size and lag * steps_per_column < closest {
+    // The earlier rounds have covered every smaller lag.
     invariant repeats_are_apart(firings, lag, closest)
 
     spec before = closest
     for at in lag..firings.size {
       invariant closest <= before
-      invariant every later in lag..at {
-        if (firings[later - lag].pins & firings[later].pins) != 0 {
-          apart(firings[later - lag], firings[later]) >= closest
-        }
-      }
 
       (earlier, later) = (firings[at - lag], firings[at])
       steps = u32(distance(earlier, later))

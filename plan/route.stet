@@ -14,7 +14,6 @@ pub fn choose_directions(lines: [Line], position: Position, offset: Offset) -> L
 
   var remaining = List.filled(lines.size, Remaining { rightward: 0, leftward: 0 })
   for at in reverse 1..lines.size {
-    invariant remaining.size == lines.size
     invariant every done in at - 1..lines.size {
       if done >= 0 { is_least(remaining[done], lines, done, offset) }
     }
