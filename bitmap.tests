@@ -6,6 +6,7 @@ test "a picture reads back, with its short rows filled out" {
 
 test "a picture with a stray character is refused" {
   expect Bitmap.from_picture(["##", "#.x"]) fails :not_a_dot(2, 1)
+  expect "{BitmapError.not_a_dot(2, 1)}" == "column 2 of row 1 isn't '#', '.' or a space"
 }
 
 test "the limits of the printer's counters are accepted, and one more is refused" {

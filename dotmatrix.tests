@@ -52,6 +52,28 @@ test "a form that's too large stops the batch before it starts"
   large = Form { name: "Ledger", dots: each(Bitmap.blank(4, 10), Bitmap.blank(3, 11)) }
   expect driver.print(two_receipts() + [large]) fails TooLarge { at: 2, name: "Ledger" }
   expect Printer.run never called
+  expect "{TooLarge { at: 2, name: "Ledger" }}"
+    == "Ledger is larger than the paper, so nothing was printed"
+}
+
+test "a printer with every figure at either extreme still prints" {
+  most = (1 << 32) - 1
+  (pace, pause) = (each(1, most), each(0, most))
+  heat_limit = each(9, most)
+  profile = Profile {
+    ..small,
+    offset: each(-64, 64),
+    fastest_pace: pace,
+    move_pace: each(1, most),
+    feed_pace: pace,
+    start_time: pause,
+    recovery: each(0, most),
+    strike_heat: heat_limit / 9,
+    heat_limit,
+    resume_heat: 0,
+  }
+
+  print_despite([], [form("Solid", List.filled(10, "###"[..]))] + two_receipts(), profile)
 }
 
 // Homing and loading are events 0 to 3, the first receipt's pass is 4 to 7, and its eject 8 and 9.

@@ -65,6 +65,16 @@ test "each broken rule is caught" {
   expect complaint((edit s) => s.fire(:rightward, 100, [(16, 1)])) == "a pin missed the paper"
   expect complaint((edit s) => s.run(:move(-65))) == "the carriage hit the end of its rail"
   expect complaint((edit s) => {
+    _ = s.run(:eject)
+    s.fire(:rightward, 100, [(0, 1)])
+  }) == "a pass with no form loaded"
+
+  expect complaint((edit s) => {
+    s = Simulator.new(small)
+    s.run(:move(4))
+  }) == "the carriage hasn't been homed"
+
+  expect complaint((edit s) => {
     _ = s.fire(:rightward, 100, [(0, 1)])
     s.fire(:leftward, 100, [(-3, 1)])
   }) == "a dot was struck twice"

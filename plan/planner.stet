@@ -71,6 +71,9 @@ fn Head.print_run<E>(
 // Returns the rest before the next pass and the number of firings in it, and brings the head up to
 // the end of that pass.
 fn Head.plan_pass(edit self, firings: [Firing], pace: Pace, profile: Profile) -> (Micros, Size) {
+  require not firings.is_empty()
+  claim 1 <= result.1 <= firings.size
+
   to_recover = max(@recovering - profile.start_time, 0)
   @wait(to_recover + profile.start_time)
   allowed = allowance(firings, pace, @heat, profile)
