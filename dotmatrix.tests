@@ -142,13 +142,14 @@ fn print_despite(mishaps: [Mishap], forms: [Form], profile: Profile) {
   expect kept.map(struck_dots) == forms.map(each_form => struck_dots(each_form.dots))
 }
 
-test "a fault at any moment costs no form and repeats none, on a head that runs hot" {
+test "a fault at any moment costs no form and repeats none, and harms no hot or slow head" {
   hot = Profile { ..small, start_time: 300, strike_heat: 5000, heat_limit: 45_000, resume_heat: 0 }
+  slow = Profile { ..small, start_time: 300, strike_heat: 0, recovery: 50_000 }
   solid = form("Solid", List.filled(10, "###"[..]))
-  (fault, restarts) = (each(Fault.all), each(false, true))
+  (profile, fault, restarts) = (each(hot, slow), each(Fault.all), each(false, true))
   for after_events in 0..100 {
     mishap = Mishap { after_events: u16(after_events), fault, restarts }
-    print_despite([mishap], [solid] + two_receipts(), hot)
+    print_despite([mishap], [solid] + two_receipts(), profile)
   }
 }
 

@@ -25,6 +25,11 @@ test "two lines go there and back, and the way back is corrected" {
     == ["feed(1)", "rightward at 100: 0:1 8:3", "feed(10)", "move(5)", "leftward at 200: 5:1 1:1"]
 }
 
+test "the direction depends on where the last form left the carriage, and on the offset" {
+  expect commands(Head { ..cold_head(), position: 3 }, ["#.#"])
+    == ["move(5)", "leftward at 100: 5:1 -3:1"]
+}
+
 test "a wide gap is crossed by a move, and each side has its own pace" {
   expect commands(cold_head(), ["##" + ".".repeat(98) + "#.#"])
     == ["rightward at 200: 0:1 4:1", "move(400)", "rightward at 100: 400:1 408:1"]
