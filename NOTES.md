@@ -15,3 +15,20 @@
 5. When the paper runs out or the power dips, I'm told which form to print again. An unfinished
    form is never called complete, and a finished one is never asked for twice.
 6. A form that's printed again starts on fresh paper, and never on top of the spoiled copy.
+
+## Other rules
+- The head sheds heat at a steady rate. Time between calls, and time spent loading, ejecting and
+  homing, isn't counted as cooling, so the estimate errs on the hot side.
+- A new driver, or one that has met a fault, homes the carriage and assumes that the head is at its
+  limit and that every pin has just fired.
+- A pass is delayed if the head needn't cool below the profile's `resume_heat` to let it through.
+  Otherwise it's split between two columns, and its parts go in the same direction.
+- A gap in a line is skipped if moving and starting again is quicker than crossing it at the
+  fastest printing pace.
+- Travel is made least for each form by itself, without a look at the next. A tie goes rightward.
+- A form is spoiled as soon as a pass of it has been sent, and until its last pass is confirmed. So
+  a spoiled copy may look blank, or whole.
+- A form whose passes were all confirmed is complete, even if a fault then stops it being ejected.
+- A late, canceled or garbled answer stops the batch as a power dip does, as the fault `no_answer`.
+- A form with no dots still uses a sheet. A form is too large if its bitmap is, even where the part
+  that overhangs is blank.
