@@ -1,5 +1,5 @@
 import ./printer { Printer }
-import ./samples { Figures, Sketch, struck_dots }
+import ./samples { Figures, Recorder, Sketch, sketch_columns, struck_dots }
 import ./simulator { Simulator }
 
 const small = Profile { columns: 3, rows: 10 }
@@ -9,6 +9,19 @@ fn form(name: Str, rows: [Str]) -> Form { Form { name, dots: Bitmap.from_picture
 fn two_receipts() -> List<Form> {
   [form("Receipt 1", ["#.#"]), form("Receipt 2", ["##", "", "", "", "", "", "", "", "", ".##"])]
 }
+
+// Heat lingers in the first head, and the second's pins take long to recover.
+const hot = Profile {
+  ..small,
+  start_time: 300,
+  strike_heat: 5000,
+  heat_limit: 45_000,
+  resume_heat: 0,
+}
+
+const slow = Profile { ..small, start_time: 300, strike_heat: 0, recovery: 50_000 }
+
+fn solid() -> Form { form("Solid", List.filled(10, "###"[..])) }
 
 fn outcome(edit driver: Driver, edit simulator: Simulator, forms: [Form]) -> Stopped? {
   with Printer = edit simulator { driver.print(forms) } catch Stopped(stopped) { return stopped }
@@ -46,6 +59,15 @@ test "the carriage is only homed once while all goes well" with Printer = HomeCo
   expect Printer.count == 1
 }
 
+test "the head's heat, its recovery and its position carry over from one call to the next" {
+  // The dash leaves the carriage away from home, which is where the dot has to be struck.
+  forms = [form("Dash", ["###"]), form("Dot", ["#"]), solid(), solid()] + two_receipts()
+  profile = each(small, hot, slow)
+  var driver = Driver.new(profile), simulator = Simulator.new(profile)
+  for next in forms { expect outcome(edit driver, edit simulator, [next]) is none }
+  expect simulator.sheets.map(struck_dots) == forms.map(printed => struck_dots(printed.dots))
+}
+
 test "a form that's too large stops the batch before it starts"
     with Printer = Simulator.new(small) {
   var driver = Driver.new(small)
@@ -73,7 +95,7 @@ test "a printer with every figure at either extreme still prints" {
     resume_heat: 0,
   }
 
-  print_despite([], [form("Solid", List.filled(10, "###"[..]))] + two_receipts(), profile)
+  print_despite([], [solid()] + two_receipts(), profile)
 }
 
 // Homing and loading are events 0 to 3, the first receipt's pass is 4 to 7, and its eject 8 and 9.
@@ -143,13 +165,10 @@ fn print_despite(mishaps: [Mishap], forms: [Form], profile: Profile) {
 }
 
 test "a fault at any moment costs no form and repeats none, and harms no hot or slow head" {
-  hot = Profile { ..small, start_time: 300, strike_heat: 5000, heat_limit: 45_000, resume_heat: 0 }
-  slow = Profile { ..small, start_time: 300, strike_heat: 0, recovery: 50_000 }
-  solid = form("Solid", List.filled(10, "###"[..]))
   (profile, fault, restarts) = (each(hot, slow), each(Fault.all), each(false, true))
   for after_events in 0..100 {
     mishap = Mishap { after_events: u16(after_events), fault, restarts }
-    print_despite([mishap], [solid] + two_receipts(), profile)
+    print_despite([mishap], [solid()] + two_receipts(), profile)
   }
 }
 
@@ -160,4 +179,38 @@ test "any batch survives any faults" (sketches: Sketches, mishaps: Mishaps, figu
   forms =
     List.filled_by(sketches.size, at => Form { name: "Form {at}", dots: sketches[at].bitmap() })
   print_despite(mishaps, forms, figures.profile())
+}
+
+// What comes between two forms of a batch.
+type Pause = same_call | new_call | empty_call | refused_call
+
+fn commands_for(calls: [List<Form>], profile: Profile) -> List<Text> {
+  var driver = Driver.new(profile), recorder = Recorder {}
+  with Printer = edit recorder {
+    for forms in calls {
+      driver.print(forms) catch TooLarge(_) {}
+    }
+  }
+
+  recorder.sent
+}
+
+test "the same commands are sent, however a batch is divided among calls" (
+  sketches: [(Pause, Sketch); 3],
+  figures: Figures,
+) {
+  too_wide = Form { name: "Too wide", dots: Bitmap.blank(sketch_columns + 1, 1) }
+  var batch = List<Form>(), calls: List<List<Form>> = [[]]
+  for (pause, sketch) in sketches {
+    next = Form { name: "Form", dots: sketch.bitmap() }
+    batch.push(next)
+    match pause {
+      :same_call => calls[calls.size - 1].push(next)
+      :new_call => calls.push([next])
+      :empty_call => calls.append([[], [next]])
+      :refused_call => calls.append([[next, too_wide], [next]])
+    }
+  }
+
+  expect commands_for(calls, figures.profile()) == commands_for([batch], figures.profile())
 }

@@ -1,7 +1,7 @@
 // Generated forms, lines and printers for the tests.
 import random
 import ./bitmap { Bitmap }
-import ./printer { Direction, Firing, Offset, Profile }
+import ./printer { Command, Direction, Firing, Offset, Printer, Profile }
 
 pub const sketch_columns = 200
 pub const sketch_rows = 40
@@ -106,4 +106,21 @@ pub fn struck_dots(sheet: Bitmap) -> Set<(Int, Int)> {
   }
 
   dots
+}
+
+// A printer that never fails, and writes down what it's sent.
+pub data Recorder { sent: List<Text> = [] }
+
+pub Recorder is Printer {
+  fn run(edit self, command: Command) -> Printer.run {
+    @sent.push(match command {
+      :pass(pass) => {
+        firings = pass.firings.map(firing => "{firing.position}:{firing.pins}").join(" ")
+        "{pass.direction} at {pass.pace}: {firings}"
+      }
+      else => "{command}"
+    })
+
+    :done
+  }
 }
