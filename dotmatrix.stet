@@ -51,11 +51,16 @@ pub fn Driver.new(profile: Profile = Profile {}) -> Driver { Driver { profile } 
 // call this again with `forms[stopped.completed..]`.
 pub fn Driver.print(edit self, forms: [Form]) fails TooLarge | Stopped uses Printer {
   // A batch is refused just when a form doesn't fit, and then the printer isn't touched.
-  claim (fails TooLarge(_)) == any form in forms {
-    form.dots.width > @profile.columns or form.dots.height > @profile.rows
-  }
-
+  claim (fails TooLarge(_)) == any form in forms { not fits(form, @profile) }
   claim if fails TooLarge(_) { Printer.run never called }
+
+  // The refusal names the first form that doesn't fit.
+  claim if fails TooLarge(refused) {
+    forms.get(refused.at) is some(form)
+      and refused.name == form.name
+      and not fits(form, @profile)
+      and every earlier in forms[..refused.at] { fits(earlier, @profile) }
+  }
 
   // Nothing is sent after a fault, and every fault is reported.
   claim before Printer.run(_) {
@@ -110,6 +115,10 @@ pub fn Driver.print(edit self, forms: [Form]) fails TooLarge | Stopped uses Prin
       fail Stopped { fault, completed: at + 1, reprint }
     }
   }
+}
+
+spec fn fits(form: Form, profile: Profile) -> Bool {
+  form.dots.width <= profile.columns and form.dots.height <= profile.rows
 }
 
 // Loads a fresh form and strikes its dots. Sets `is_marked` before the first pass is sent.

@@ -78,6 +78,15 @@ test "a form that's too large stops the batch before it starts"
     == "Ledger is larger than the paper, so nothing was printed"
 }
 
+test "a refusal names the first form that's too large, wherever it is in the batch"
+    with Printer = Simulator.new(small) {
+  var driver = Driver.new(small), forms = two_receipts()
+  at = each(0..=2)
+  forms.insert(at, Form { name: "Ledger", dots: Bitmap.blank(4, 10) })
+  forms.push(each(solid(), Form { name: "Journal", dots: Bitmap.blank(3, 11) }))
+  expect driver.print(forms) fails TooLarge(refused) and refused == TooLarge { at, name: "Ledger" }
+}
+
 test "a printer with every figure at either extreme still prints" {
   most = (1 << 32) - 1
   (pace, pause) = (each(1, most), each(0, most))
