@@ -9,6 +9,29 @@ pub type Column = Int where 0 <= it < max_columns
 // `last`.
 pub data Line { row: Height, first: Column, last: Column }
 
+// The line reaches every dot in its nine rows.
+pub spec fn spans(line: Line, dots: Bitmap) -> Bool {
+  line.row < dots.height
+    and line.first <= line.last < dots.width
+    and every row in line.row..line.row + pin_count {
+      every column in 0..dots.width {
+        if dots.is_dot(column, row) { line.first <= column <= line.last }
+      }
+    }
+}
+
+// The first row below the first `count` lines.
+pub spec fn row_after(lines: [Line], count: Int) -> Int {
+  if lines.get(count - 1) is some(line) { line.row + pin_count } else { 0 }
+}
+
+// These rows have no dots.
+pub spec fn are_blank(dots: Bitmap, from: Int, to: Int) -> Bool {
+  every row in from..to {
+    every column in 0..dots.width { not dots.is_dot(column, row) }
+  }
+}
+
 // Returns where the carriage has to be for a dot to land in a column.
 pub fn firing_position(column: Column, direction: Direction, offset: Offset) -> Position {
   // The dot lands on its column, whichever way the head is going.
@@ -22,34 +45,89 @@ pub fn firing_position(column: Column, direction: Direction, offset: Offset) -> 
 
 // Starts each line at the next row that has a dot, which gives the fewest lines that there can be.
 pub simd fn find_lines(dots: Bitmap) -> List<Line> {
+  // The lines go down the form without overlapping, and leave out no dot.
+  claim every at, line in result {
+    spans(line, dots)
+      and row_after(result, at) <= line.row
+      and are_blank(dots, row_after(result, at), line.row)
+  }
+
+  claim are_blank(dots, row_after(result, result.size), dots.height)
+
   var lines = List<Line>(), row = 0
   while row < dots.height {
+    invariant every at, line in lines {
+      spans(line, dots)
+        and row_after(lines, at) <= line.row
+        and are_blank(dots, row_after(lines, at), line.row)
+    }
+
+    invariant row_after(lines, lines.size) <= row
+      and are_blank(dots, row_after(lines, lines.size), row)
+
     if is_blank(dots.row_words(row)) {
+      prove every column in 0..dots.width {
+        dots.is_dot(column, row) == has_bit(dots.row_words(row)[column / 64], column % 64)
+      }
+
       row += 1
       continue
     }
 
-    var inked = [u64(0); max_columns / 64]
-    edit merged = inked[..dots.words_per_row()]
-    for each_row in row..min(row + pin_count, dots.height) {
-      for at, word in dots.row_words(each_row) { merged[at] |= word }
-    }
-
-    left = merged.find_where(word => word != 0) else panic("the top row has a dot")
-    right = merged.find_last_where(word => word != 0) else panic("the top row has a dot")
-    lines.push(Line {
-      row,
-      first: 64 * left + merged[left].trailing_zeros(),
-      last: 64 * right + merged[right].bit_width() - 1,
-    })
-
+    lines.push(line_at(dots, row))
     row += pin_count
   }
 
   lines
 }
 
+// Returns the line that starts at a row that has a dot.
+inline fn line_at(dots: Bitmap, row: Height) -> Line {
+  require row < dots.height
+  claim result.row == row and spans(result, dots)
+
+  var inked = [u64(0); max_columns / 64]
+  edit merged = inked[..dots.words_per_row()]
+  for each_row in row..min(row + pin_count, dots.height) {
+    invariant every column in 0..64 * merged.size {
+      has_bit(merged[column / 64], column % 64) == any y in row..each_row { dots.is_dot(column, y) }
+    }
+
+    merge(edit merged, dots.row_words(each_row))
+  }
+
+  left = merged.find_where(word => word != 0) else panic("the top row has a dot")
+  right = merged.find_last_where(word => word != 0) else panic("the top row has a dot")
+  first = 64 * left + merged[left].trailing_zeros()
+  last = 64 * right + merged[right].bit_width() - 1
+  proof ends_of(merged[left])
+  proof ends_of(merged[right])
+  prove every column in 0..64 * merged.size {
+    if has_bit(merged[column / 64], column % 64) { first <= column <= last }
+  }
+
+  prove has_bit(merged[last / 64], last % 64)
+  Line { row, first, last }
+}
+
+inline fn merge(edit merged: [u64], words: [u64]) {
+  require merged.size == words.size
+  claim every at, word in merged { word == ((old merged)[at] | words[at]) }
+
+  for at, word in words { merged[at] |= word }
+}
+
+proof fn ends_of(word: u64) {
+  require word != 0
+  claim has_bit(word, word.bit_width() - 1) by bits
+  claim every k in 0..64 {
+    if has_bit(word, k) { word.trailing_zeros() <= k < word.bit_width() }
+  } by bits
+}
+
 inline fn is_blank(words: [u64]) -> Bool {
+  claim result == every word in words { word == 0 }
+
   var merged: u64 = 0
   for word in words { merged |= word }
   merged == 0
