@@ -1,7 +1,10 @@
 // Cuts a bitmap into lines of nine rows, and turns each line into firings.
+part proofs/lines
+
 import masks
 import ../bitmap { Bitmap, Height, max_columns }
 import ../printer { Direction, Firing, Offset, Position, pin_count, steps_per_column }
+import ./model { hits, is_in_order, landing, wanted }
 
 pub type Column = Int where 0 <= it < max_columns
 
@@ -117,14 +120,6 @@ inline fn merge(edit merged: [u64], words: [u64]) {
   for at, word in words { merged[at] |= word }
 }
 
-proof fn ends_of(word: u64) {
-  require word != 0
-  claim has_bit(word, word.bit_width() - 1) by bits
-  claim every k in 0..64 {
-    if has_bit(word, k) { word.trailing_zeros() <= k < word.bit_width() }
-  } by bits
-}
-
 inline fn is_blank(words: [u64]) -> Bool {
   claim result == every word in words { word == 0 }
 
@@ -143,33 +138,140 @@ pub simd fn write_firings(
   edit out: [Firing],
 ) -> Size {
   require out.size >= dots.width
+  proved require spans(line, dots)
+  claim result <= out.size and is_in_order(out[..result], direction)
+
+  // The firings strike each dot of the line once, and strike nothing else.
+  claim strikes_up_to(dots.width, out[..result], dots, line.row, direction, offset)
 
   var count: Size = 0
-  rows = min(pin_count, dots.height - line.row)
-  for word in line.first / 64..=line.last / 64 {
-    var block = [u64(0); pin_count], inked: u64 = 0
-    for pin in 0..rows {
-      block[pin] = dots.row_words(line.row + pin)[word]
-      inked |= block[pin]
-    }
+  for word in line.first / 64..line.last / 64 + 1 {
+    invariant count <= out.size
+      and is_written(64 * word, out[..count], dots, line.row, direction, offset)
 
+    (block, all_inked) = read_block(dots, line.row, word)
+    var inked = all_inked
     if inked == 0 { continue }
     columns = transpose(block)
+    spec var from = 0
     while inked != 0 {
+      invariant 0 <= from <= 64
+        and every k in 0..64 { has_bit(inked, k) == (k >= from and has_bit(all_inked, k)) }
+      invariant count <= out.size
+        and is_written(64 * word + from, out[..count], dots, line.row, direction, offset)
+
       at = masks.first_set_bit(inked)
       position = firing_position(64 * word + at, direction, offset)
+      proof skip_blank(
+        64 * word + from,
+        64 * word + at,
+        out[..count],
+        dots,
+        line.row,
+        direction,
+        offset,
+      )
+      spec before = out[..count]
       out[count] = Firing { position, pins: columns[at] }
+      proof add_column(64 * word + at, before, out[count], dots, line.row, direction, offset)
+      prove out[..count + 1] == before + [out[count]]
       count += 1
       inked = masks.clear_first_set_bit(inked)
+      spec from = at + 1
+    }
+
+    proof skip_blank(
+      64 * word + from,
+      64 * word + 64,
+      out[..count],
+      dots,
+      line.row,
+      direction,
+      offset,
+    )
+  }
+
+  spec forward = out[..count]
+  prove strikes_up_to(dots.width, forward, dots, line.row, direction, offset)
+  if direction is :leftward {
+    out[..count].reverse()
+    prove out[..count] == forward.reversed()
+    prove every step: Int {
+      every pin: Int {
+        hits(forward.reversed(), direction, offset, step, pin)
+          == hits(forward, direction, offset, step, pin)
+      }
     }
   }
 
-  if direction is :leftward { out[..count].reverse() }
   count
+}
+
+// The firings strike what's wanted in the nine rows from `row`, to the left of `column`, and
+// nothing else.
+pub spec fn strikes_up_to(
+  column: Int,
+  firings: [Firing],
+  dots: Bitmap,
+  row: Int,
+  direction: Direction,
+  offset: Int,
+) -> Bool {
+  every step: Int {
+    every pin: Int {
+      hits(firings, direction, offset, step, pin)
+        == if 0 <= pin < pin_count and step < column * steps_per_column {
+          wanted(dots, step, row + pin)
+        } else {
+          0
+        }
+    }
+  }
+}
+
+// Returns one word from each of the nine rows from `row` down, and the columns in which any has a
+// dot.
+inline fn read_block(dots: Bitmap, row: Height, word: Size) -> ([u64; pin_count], u64) {
+  proved require row < dots.height and word < dots.words_per_row()
+  claim every pin in 0..pin_count {
+    every k in 0..64 {
+      has_bit(result.0[pin], k) == dots.is_dot(64 * word + k, row + pin)
+    }
+  }
+
+  claim every pin in 0..pin_count {
+    every k in 0..64 {
+      if has_bit(result.0[pin], k) { has_bit(result.1, k) }
+    }
+  }
+
+  var block = [u64(0); pin_count], inked: u64 = 0
+  for pin in 0..min(pin_count, dots.height - row) {
+    invariant every done in 0..pin_count {
+      every k in 0..64 {
+        has_bit(block[done], k) == (done < pin and dots.is_dot(64 * word + k, row + done))
+      }
+    }
+
+    invariant every done in 0..pin_count {
+      every k in 0..64 {
+        if has_bit(block[done], k) { has_bit(inked, k) }
+      }
+    }
+
+    block[pin] = dots.row_words(row + pin)[word]
+    inked |= block[pin]
+  }
+
+  (block, inked)
 }
 
 // Turns nine rows of 64 dots into 64 columns of nine, 16 columns to a vector.
 inline fn transpose(rows: [u64; pin_count]) -> [u16; 64] {
+  claim every column in 0..64 {
+    every pin in 0..pin_count { has_bit(result[column], pin) == has_bit(rows[pin], column) }
+  }
+
   var columns = [u16(0); 64]
   for quarter in 0..4 {
     var pins = [u16(0); 16]
