@@ -5,6 +5,7 @@
 pub module
 
 import ./bitmap
+import ./plan/link { Link, counts_passes }
 import ./plan/planner { Head }
 import ./printer { Printer }
 
@@ -43,23 +44,25 @@ Stopped is Shown {
 
 // Keep one for each printer, since it carries the estimate of the head's heat from form to form. It
 // can't be copied, as a copy's estimate would go stale.
-pub unique type Driver { profile: Profile, head: Head? = none }
+pub unique type Driver { link: Link, head: Head? = none }
 
-pub fn Driver.new(profile: Profile = Profile {}) -> Driver { Driver { profile } }
+pub fn Driver.new(profile: Profile = Profile {}) -> Driver { Driver { link: Link.new(profile) } }
 
 // Prints each form on fresh paper, in order, and stops at the first fault. Once that's put right,
 // call this again with `forms[stopped.completed..]`.
 pub fn Driver.print(edit self, forms: [Form]) fails TooLarge | Stopped uses Printer {
+  claim never uses Printer except [Link.send]
+
   // A batch is refused just when a form doesn't fit, and then the printer isn't touched.
-  claim (fails TooLarge(_)) == any form in forms { not fits(form, @profile) }
+  claim (fails TooLarge(_)) == any form in forms { not fits(form, @link.profile) }
   claim if fails TooLarge(_) { Printer.run never called }
 
   // The refusal names the first form that doesn't fit.
   claim if fails TooLarge(refused) {
     forms.get(refused.at) is some(form)
       and refused.name == form.name
-      and not fits(form, @profile)
-      and every earlier in forms[..refused.at] { fits(earlier, @profile) }
+      and not fits(form, @link.profile)
+      and every earlier in forms[..refused.at] { fits(earlier, @link.profile) }
   }
 
   // Nothing is sent after a fault, and every fault is reported.
@@ -70,7 +73,7 @@ pub fn Driver.print(edit self, forms: [Form]) fails TooLarge | Stopped uses Prin
   claim (fails Stopped(_)) == any Printer.run(_) returned answer { answer is not :done }
 
   // The forms are struck in order, and one counts as complete just when that has succeeded.
-  claim before Driver.strike(_, dots, _) {
+  claim before Driver.strike(_, dots) {
     Driver.strike.calls.size < forms.size and dots == forms[Driver.strike.calls.size].dots
   }
 
@@ -91,20 +94,21 @@ pub fn Driver.print(edit self, forms: [Form]) fails TooLarge | Stopped uses Prin
   }
 
   for at, form in forms {
-    if form.dots.width > @profile.columns or form.dots.height > @profile.rows {
+    if form.dots.width > @link.profile.columns or form.dots.height > @link.profile.rows {
       fail TooLarge { at, name: form.name }
     }
   }
 
   for at, form in forms {
-    var is_marked = false
-    @strike(form.dots, edit is_marked) catch fault {
+    earlier_passes = @link.passes
+    @strike(form.dots) catch fault {
+      is_marked = @link.passes > earlier_passes
       reprint: Reprint = if is_marked { :spoiled(form.name) } else { :unstarted(form.name) }
       fail Stopped { fault, completed: at, reprint }
     }
 
     // The form is whole even if it then sticks, and a second copy would be a duplicate receipt.
-    send(:eject) catch fault {
+    @link.send(:eject) catch fault {
       @head = none
       reprint: Reprint = if forms.get(at + 1) is some(next) {
         :unstarted(next.name)
@@ -121,8 +125,8 @@ spec fn fits(form: Form, profile: Profile) -> Bool {
   form.dots.width <= profile.columns and form.dots.height <= profile.rows
 }
 
-// Loads a fresh form and strikes its dots. Sets `is_marked` before the first pass is sent.
-fn Driver.strike(edit self, dots: Bitmap, edit is_marked: Bool) fails Fault {
+// Loads a fresh form and strikes its dots.
+fn Driver.strike(edit self, dots: Bitmap) fails Fault {
   // No dot is struck until a fresh form is in, and no pass goes unnoted.
   claim before Printer.run(command) {
     if command is :pass(_) {
@@ -130,29 +134,16 @@ fn Driver.strike(edit self, dots: Bitmap, edit is_marked: Bool) fails Fault {
     }
   }
 
-  claim is_marked == (old is_marked or any Printer.run(sent) returned _ { sent is :pass(_) })
+  claim counts_passes(old @link.passes, @link.passes)
   claim fails == any Printer.run(_) returned answer { answer is not :done }
 
   // The head is only put back if all goes well, since a fault leaves its position and heat unknown.
   var head = @head.take() else {
-    send(:home)
-    Head.homed(@profile)
+    @link.send(:home)
+    Head.homed(@link.profile)
   }
 
-  send(:load)
-  head.print(dots, @profile, command => {
-    if command is :pass(_) { is_marked = true }
-    send(command)
-  })
-
+  @link.send(:load)
+  head.print(dots, edit @link)
   @head = head
-}
-
-fn send(command: printer.Command) fails Fault {
-  match Printer.run(command) {
-    :done => {}
-    :paper_out => fail Fault.paper_out
-    :power_dip => fail Fault.power_dip
-    :timed_out | :canceled | :malformed => fail Fault.no_answer
-  }
 }

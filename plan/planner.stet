@@ -1,8 +1,9 @@
 // Turns a form's dots into feeds, moves, rests and passes.
 import ../bitmap { Bitmap }
-import ../printer { Command, Direction, Firing, Heat, Micros, Pace, Pass, Position, Profile }
+import ../printer { Direction, Fault, Firing, Heat, Micros, Pace, Pass, Position, Profile }
 import ./heat { allowance }
 import ./lines { find_lines, write_firings }
+import ./link { Link, counts_passes }
 import ./pace { count_before_gap, safe_pace }
 import ./route { choose_directions }
 
@@ -17,13 +18,16 @@ pub fn Head.homed(profile: Profile) -> Head {
 
 // Sends the commands that strike `dots` on a form that has just been loaded. A pass borrows its
 // firings from one buffer, so the memory that this takes doesn't grow with the number of dots.
-pub fn Head.print<E>(edit self, dots: Bitmap, profile: Profile, send: fn(Command) fails E) fails E {
+pub fn Head.print(edit self, dots: Bitmap, edit link: Link) fails Fault {
+  claim counts_passes(old link.passes, link.passes)
+
+  profile = link.profile
   lines = find_lines(dots)
   directions = choose_directions(lines, @position, profile.offset)
   var buffer = List.filled(dots.width, Firing { position: 0, pins: 0 }), row = 0
   for at, line in lines {
     if line.row > row {
-      send(:feed(line.row - row))
+      link.send(:feed(line.row - row))
       @wait((line.row - row) * profile.feed_pace)
       row = line.row
     }
@@ -34,7 +38,7 @@ pub fn Head.print<E>(edit self, dots: Bitmap, profile: Profile, send: fn(Command
       decreases left.size
 
       size = count_before_gap(left, profile)
-      @print_run(left[..size], directions[at], profile, send)
+      @print_run(left[..size], directions[at], edit link)
       left = left[size..]
     }
   }
@@ -42,13 +46,10 @@ pub fn Head.print<E>(edit self, dots: Bitmap, profile: Profile, send: fn(Command
 
 // Prints firings that have no wide gap, in as many passes as the heat calls for. The passes follow
 // one another in the same direction, so a split adds no travel.
-fn Head.print_run<E>(
-  edit self,
-  firings: [Firing],
-  direction: Direction,
-  profile: Profile,
-  send: fn(Command) fails E,
-) fails E {
+fn Head.print_run(edit self, firings: [Firing], direction: Direction, edit link: Link) fails Fault {
+  claim counts_passes(old link.passes, link.passes)
+
+  profile = link.profile
   pace = safe_pace(firings, profile)
   var left = firings
   while not left.is_empty() {
@@ -56,14 +57,14 @@ fn Head.print_run<E>(
 
     start = left[0].position
     if start != @position {
-      send(:move(start))
+      link.send(:move(start))
       @wait((Int(start) - @position).abs() * profile.move_pace)
       @position = start
     }
 
     (rest, count) = @plan_pass(left, pace, profile)
-    if rest > 0 { send(:rest(rest)) }
-    send(:pass(Pass { direction, pace, firings: left[..count] }))
+    if rest > 0 { link.send(:rest(rest)) }
+    link.send(:pass(Pass { direction, pace, firings: left[..count] }))
     left = left[count..]
   }
 }

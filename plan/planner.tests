@@ -1,22 +1,13 @@
 import ../printer { Printer }
-import ../samples { Figures, Sketch, struck_dots }
+import ../samples { Figures, Recorder, Sketch, struck_dots }
 import ../simulator { Simulator }
 
 fn cold_head() -> Head { Head { position: 0, heat: 0, recovering: 0 } }
 
-fn send(command: Command) { expect Printer.run(command) == :done }
-
 fn commands(take head: Head, rows: [Str], profile: Profile = Profile {}) -> List<Text> {
-  var sent = List<Text>()
-  head.print(Bitmap.from_picture(rows), profile, command => sent.push(match command {
-    :pass(pass) => {
-      firings = pass.firings.map(firing => "{firing.position}:{firing.pins}").join(" ")
-      "{pass.direction} at {pass.pace}: {firings}"
-    }
-    else => "{command}"
-  }))
-
-  sent
+  var link = Link.new(profile), recorder = Recorder {}
+  with Printer = edit recorder { head.print(Bitmap.from_picture(rows), edit link) }
+  recorder.sent
 }
 
 test "two lines go there and back, and the way back is corrected" {
@@ -55,12 +46,12 @@ test "any form comes out right on any printer, and the estimate is the true heat
   figures: Figures,
 ) {
   profile = figures.profile()
-  var head = cold_head(), simulator = Simulator.new(profile)
+  var head = cold_head(), link = Link.new(profile), simulator = Simulator.new(profile)
   for copy_number in 0..2 {
     with Printer = edit simulator {
-      if copy_number == 0 { send(:home) }
-      send(:load)
-      head.print(sketch.bitmap(), profile, send)
+      if copy_number == 0 { link.send(:home) }
+      link.send(:load)
+      head.print(sketch.bitmap(), edit link)
     }
 
     expect struck_dots(simulator.sheets[copy_number]) == sketch.dots()
