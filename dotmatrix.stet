@@ -6,6 +6,7 @@ pub module
 
 import ./bitmap
 import ./plan/link { Link, counts_passes }
+import ./plan/model { unknown }
 import ./plan/planner { Head }
 import ./printer { Printer }
 
@@ -45,6 +46,12 @@ Stopped is Shown {
 // Keep one for each printer, since it carries the estimate of the head's heat from form to form. It
 // can't be copied, as a copy's estimate would go stale.
 pub unique type Driver { link: Link, head: Head? = none }
+  // Between calls, the head is as the commands left it, or else nothing is assumed of the printer.
+  claim if @head is some(head) {
+    head.matches(@link.state)
+  } else {
+    @link.state == unknown(@link.profile)
+  }
 
 pub fn Driver.new(profile: Profile = Profile {}) -> Driver { Driver { link: Link.new(profile) } }
 

@@ -1,17 +1,10 @@
 // Splits and delays passes, so that the head stays within its heat limit.
 import ../printer { Firing, Heat, Micros, Pace, Profile }
+import ./model { level_after }
 import ./pace { distance }
 
 // The first `count` firings can be one pass, after this rest. They leave the head at `heat_after`.
 pub data Allowance { count: Size, rest: Micros, heat_after: Heat }
-
-// The heat of a head that starts at `start`, just after the first `count` firings of a pass.
-spec fn level_after(count: Int, firings: [Firing], pace: Int, start: Int, strike_heat: Int) -> Int {
-  if count <= 0 or count > firings.size { return start }
-  steps = Int(firings[count - 1].position) - firings[max(count - 2, 0)].position
-  cooled = level_after(count - 1, firings, pace, start, strike_heat) - max(steps, -steps) * pace
-  max(cooled, 0) + firings[count - 1].pins.count_ones() * strike_heat
-}
 
 // Decides how much of a run of firings the next pass takes. `heat` is what the head would have at
 // the first firing if it didn't rest.
@@ -70,4 +63,19 @@ pub fn allowance(firings: [Firing], pace: Pace, heat: Heat, profile: Profile) ->
 
   rest = max(heat + highest_rise - profile.heat_limit, 0)
   Allowance { count, rest, heat_after: max(level, heat - rest + rise) }
+}
+
+// The heat after a firing doesn't depend on where the pass ends.
+pub proof fn later_firings_add_nothing(
+  size: Int,
+  firings: [Firing],
+  pace: Int,
+  start: Int,
+  strike_heat: Int,
+) {
+  require 0 <= size <= firings.size
+  claim every count in 0..size + 1 {
+    level_after(count, firings[..size], pace, start, strike_heat)
+      == level_after(count, firings, pace, start, strike_heat)
+  }
 }

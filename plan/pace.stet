@@ -1,20 +1,29 @@
 // Decides how fast the carriage crosses a line.
-import ../printer { Firing, Pace, Profile, steps_per_column }
+import ../printer { Direction, Firing, Pace, Profile, steps_per_column }
+import ./model { apart, is_in_order, lets_pins_recover }
 
 type Steps = Int where 0 <= it < 1 << 16
 
 // The steps from one firing to another.
 pub fn distance(a: Firing, b: Firing) -> Steps { (Int(a.position) - Int(b.position)).abs() }
 
-spec fn apart(a: Firing, b: Firing) -> Int {
-  max(Int(a.position) - b.position, Int(b.position) - a.position)
-}
-
 // The firings are in order, with at most one for each column.
-spec fn is_spaced(firings: [Firing]) -> Bool {
+pub spec fn is_spaced(firings: [Firing]) -> Bool {
   every later in 0..firings.size {
     every earlier in 0..later {
       apart(firings[earlier], firings[later]) >= (later - earlier) * steps_per_column
+    }
+  }
+}
+
+pub proof fn order_gives_spacing(firings: [Firing], direction: Direction) {
+  require is_in_order(firings, direction)
+  claim is_spaced(firings)
+
+  prove every earlier in 0..firings.size {
+    every later in earlier..firings.size {
+      steps = Int(firings[later].position) - firings[earlier].position
+      (if direction is :leftward { -steps } else { steps }) >= (later - earlier) * steps_per_column
     }
   }
 }
@@ -35,18 +44,11 @@ pub fn count_before_gap(firings: [Firing], profile: Profile) -> Size {
 // Returns the fastest pace at which every pin recovers before it fires again. Slowing down once
 // takes no longer than sharing the dots among several passes would, and it adds no travel.
 pub fn safe_pace(firings: [Firing], profile: Profile) -> Pace {
+  proved require is_spaced(firings)
   claim result >= profile.fastest_pace
 
   // No pin fires again before its recovery time.
-  claim if is_spaced(firings) {
-    every later in 0..firings.size {
-      every earlier in 0..later {
-        if (firings[earlier].pins & firings[later].pins) != 0 {
-          apart(firings[earlier], firings[later]) * result >= profile.recovery
-        }
-      }
-    }
-  }
+  claim lets_pins_recover(firings, result, profile.recovery)
 
   reach = profile.recovery.ceil_div(profile.fastest_pace)
   closest = closest_repeat(firings, u32(reach))
