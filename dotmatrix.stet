@@ -6,7 +6,7 @@ pub module
 
 import ./bitmap
 import ./plan/link { Link, counts_passes }
-import ./plan/model { unknown }
+import ./plan/model { is_unknown }
 import ./plan/planner { Head }
 import ./printer { Printer }
 
@@ -50,7 +50,7 @@ pub unique type Driver { link: Link, head: Head? = none }
   claim if @head is some(head) {
     head.matches(@link.state)
   } else {
-    @link.state == unknown(@link.profile)
+    is_unknown(@link.state, @link.profile)
   }
 
 pub fn Driver.new(profile: Profile = Profile {}) -> Driver { Driver { link: Link.new(profile) } }

@@ -1,6 +1,6 @@
 // The one way to reach the printer, so that a rule about what's sent covers every command.
 import ../printer { Command, Fault, Printer, Profile }
-import ./model { State, allows, confirmed, unknown }
+import ./model { Sheet, State, allows, confirmed, unconfirmed, unknown }
 
 // The driver's end of the cable to a printer with this profile.
 pub unique type Link {
@@ -10,9 +10,9 @@ pub unique type Link {
 }
 
 pub fn Link.new(profile: Profile) -> Link {
-  claim result.profile == profile and result.state == unknown(profile)
+  claim result.profile == profile and result.state == unknown([], profile)
 
-  Link { profile, state: proof_only(unknown(profile)) }
+  Link { profile, state: proof_only(unknown([], profile)) }
 }
 
 pub fn Link.send(edit self, command: Command) fails Fault {
@@ -24,7 +24,14 @@ pub fn Link.send(edit self, command: Command) fails Fault {
   claim before Printer.run(sent) { sent == command }
   claim succeeds == Printer.run returned :done
   claim @state
-    == if succeeds { confirmed(old @state, command, @profile) } else { unknown(@profile) }
+    == if succeeds {
+      confirmed(old @state, command, @profile)
+    } else {
+      unconfirmed(old @state, command, @profile)
+    }
+
+  claim @passes == old @passes + (if command is :pass(_) { 1 } else { 0 })
+  claim if command is not :load and old @state.sheets.size > 0 { @is_on_same_sheet(old self) }
 
   if command is :pass(_) { @passes += 1 }
   fault: Fault = match Printer.run(command) {
@@ -37,8 +44,18 @@ pub fn Link.send(edit self, command: Command) fails Fault {
     :timed_out | :canceled | :malformed => :no_answer
   }
 
-  @state = proof_only(unknown(@profile))
+  @state = proof_only(unconfirmed(@state, command, @profile))
   fail fault
+}
+
+// The form that was loaded last.
+pub spec fn Link.sheet(self) -> Sheet { @state.sheets.last() else Sheet { passes: [] } }
+
+// Since `before`, no form has been loaded, and each pass has been counted against the last one.
+pub spec fn Link.is_on_same_sheet(self, before: Link) -> Bool {
+  @state.sheets.size == before.state.sheets.size
+    and (every at in 0..@state.sheets.size - 1 { @state.sheets[at] == before.state.sheets[at] })
+    and @sheet().passes.size - before.sheet().passes.size == @passes - before.passes
 }
 
 // The link's count has gone up from `before` to `after` just if a pass has been sent.

@@ -11,18 +11,36 @@ pub spec data State {
   position: Int?,  // This is none until the carriage has been homed.
   heat: Int,
   recovering: Int,
+  row: Int?,  // The row under the top pin. This is none unless there's a form to print on.
+  sheets: List<Sheet>,  // Every form that has been loaded.
 }
+
+// The passes that were sent while one form was in the printer.
+pub spec data Sheet { passes: List<SentPass> }
+
+pub spec data SentPass { row: Int, direction: Direction, firings: List<Firing> }
 
 // A printer whose past isn't known, as at the start or after a fault. Only safe commands were ever
 // sent to it, so at worst it has just fired and is at its limit.
-pub spec fn unknown(profile: Profile) -> State {
-  State { position: none, heat: profile.heat_limit, recovering: profile.recovery }
+pub spec fn unknown(sheets: [Sheet], profile: Profile) -> State {
+  State {
+    position: none,
+    heat: profile.heat_limit,
+    recovering: profile.recovery,
+    row: none,
+    sheets,
+  }
+}
+
+pub spec fn is_unknown(state: State, profile: Profile) -> Bool {
+  state == unknown(state.sheets, profile)
 }
 
 // The command can be sent to a printer in this state.
 pub spec fn allows(state: State, command: Command, profile: Profile) -> Bool {
   match command {
-    :home | :load | :feed(_) | :rest(_) | :eject => true
+    :home | :load | :rest(_) | :eject => true
+    :feed(_) => state.row is not none
     :move(_) => state.position is not none
     :pass(pass) => allows_pass(waited(state, profile.start_time), pass, profile)
   }
@@ -31,6 +49,7 @@ pub spec fn allows(state: State, command: Command, profile: Profile) -> Bool {
 // `state` is as the pass takes its first step.
 pub spec fn allows_pass(state: State, pass: Pass, profile: Profile) -> Bool {
   pass.firings.size > 0
+    and state.row is not none
     and state.position == Int(pass.firings[0].position)
     and is_in_order(pass.firings, pass.direction)
     and pass.pace >= profile.fastest_pace
@@ -43,8 +62,12 @@ pub spec fn allows_pass(state: State, pass: Pass, profile: Profile) -> Bool {
 pub spec fn confirmed(state: State, command: Command, profile: Profile) -> State {
   match command {
     :home => State { ..state, position: 0 }
-    :load | :eject => state
-    :feed(rows) => waited(state, rows * profile.feed_pace)
+    :load => State { ..state, row: 0, sheets: state.sheets + [Sheet { passes: [] }] }
+    :eject => State { ..state, row: none }
+    :feed(rows) => {
+      row = state.row else return state
+      State { ..waited(state, rows * profile.feed_pace), row: row + rows }
+    }
     :move(to) => {
       from = state.position else return state
       State { ..waited(state, max(to - from, from - to) * profile.move_pace), position: Int(to) }
@@ -58,9 +81,24 @@ pub spec fn confirmed(state: State, command: Command, profile: Profile) -> State
         position: Int(final.position),
         heat: level_after(pass.firings.size, pass.firings, pass.pace, start, profile.strike_heat),
         recovering: profile.recovery,
+        sheets: marked(state, pass),
       }
     }
   }
+}
+
+// The state once a command has had any other answer. A pass counts against its sheet, since some or
+// all of it may have been struck. A form that may have been loaded is left out, since it's blank.
+pub spec fn unconfirmed(state: State, command: Command, profile: Profile) -> State {
+  unknown(if command is :pass(pass) { marked(state, pass) } else { state.sheets }, profile)
+}
+
+// The sheets, with a pass added to the last.
+spec fn marked(state: State, pass: Pass) -> [Sheet] {
+  row = state.row else return state.sheets
+  sheet = state.sheets.last() else return state.sheets
+  sent = SentPass { row, direction: pass.direction, firings: pass.firings }
+  state.sheets.with_item_at(state.sheets.size - 1, Sheet { passes: sheet.passes + [sent] })
 }
 
 pub spec fn waited(state: State, time: Int) -> State {
@@ -111,6 +149,20 @@ pub spec fn landing(firing: Firing, direction: Direction, offset: Int) -> Int {
 // How many of the firings make this pin strike the paper at this step.
 pub spec fn hits(firings: [Firing], direction: Direction, offset: Int, step: Int, pin: Int) -> Int {
   firings.count(firing => landing(firing, direction, offset) == step and has_bit(firing.pins, pin))
+}
+
+// How many times a sheet was struck at one place.
+pub spec fn times_struck(sheet: Sheet, offset: Int, step: Int, row: Int) -> Int {
+  sheet.passes.sum(pass => hits(pass.firings, pass.direction, offset, step, row - pass.row))
+}
+
+// Each of the dots was struck on the sheet exactly once, in its place, and nothing else was.
+pub spec fn is_copy(sheet: Sheet, dots: Bitmap, offset: Int) -> Bool {
+  every step: Int {
+    every row: Int {
+      times_struck(sheet, offset, step, row) == wanted(dots, step, row)
+    }
+  }
 }
 
 // How many strikes a form needs at a place. That's one at each dot, and none anywhere else, which

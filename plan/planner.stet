@@ -1,10 +1,17 @@
 // Turns a form's dots into feeds, moves, rests and passes.
+part proofs/planner
+
 import ../bitmap { Bitmap }
-import ../printer { Direction, Fault, Firing, Heat, Micros, Pace, Pass, Position, Profile }
+import ../printer {
+  Direction, Fault, Firing, Heat, Micros, Pace, Pass, Position, Profile, pin_count,
+}
 import ./heat { allowance, later_firings_add_nothing }
-import ./lines { find_lines, write_firings }
+import ./lines { find_lines, row_after, write_firings }
 import ./link { Link, counts_passes }
-import ./model { State, is_in_order, lets_pins_recover, level_after, stays_cool, unknown }
+import ./model {
+  Sheet, State, hits, is_copy, is_in_order, is_unknown, lets_pins_recover, level_after, stays_cool,
+  times_struck, unknown, wanted,
+}
 import ./pace { count_before_gap, order_gives_spacing, safe_pace }
 import ./route { choose_directions }
 
@@ -19,7 +26,7 @@ pub spec fn Head.matches(self, state: State) -> Bool {
 
 // A head that has just been homed. Nothing is known of its past, so this assumes the worst.
 pub fn Head.homed(profile: Profile) -> Head {
-  claim result.matches(State { ..unknown(profile), position: 0 })
+  claim result.matches(State { ..unknown([], profile), position: 0 })
 
   Head { position: 0, heat: profile.heat_limit, recovering: profile.recovery }
 }
@@ -27,17 +34,25 @@ pub fn Head.homed(profile: Profile) -> Head {
 // Sends the commands that strike `dots` on a form that has just been loaded. A pass borrows its
 // firings from one buffer, so the memory that this takes doesn't grow with the number of dots.
 pub fn Head.print(edit self, dots: Bitmap, edit link: Link) fails Fault {
-  proved require @matches(link.state)
-  claim if succeeds { @matches(link.state) } else { link.state == unknown(link.profile) }
+  proved require @is_ready(link, 0) and link.sheet().passes.is_empty()
+  claim if succeeds { @matches(link.state) } else { is_unknown(link.state, link.profile) }
+  claim link.is_on_same_sheet(old link)
   claim counts_passes(old link.passes, link.passes)
+
+  // Every dot is struck exactly once, in its place, and no other is.
+  claim if succeeds { is_copy(link.sheet(), dots, link.profile.offset) }
 
   profile = link.profile
   lines = find_lines(dots)
   directions = choose_directions(lines, @position, profile.offset)
   var buffer = List.filled(dots.width, Firing { position: 0, pins: 0 }), row = 0
   for at, line in lines {
-    invariant @matches(link.state)
+    invariant @is_ready(link, row) and link.is_on_same_sheet(old link)
+    invariant row <= row_after(lines, at)
+      and is_struck_above(row_after(lines, at), link.sheet(), dots, profile.offset)
 
+    spec before = link.sheet()
+    prove is_struck_above(line.row, before, dots, profile.offset)
     if line.row > row {
       link.send(:feed(line.row - row))
       @wait((line.row - row) * profile.feed_pace)
@@ -45,46 +60,87 @@ pub fn Head.print(edit self, dots: Bitmap, edit link: Link) fails Fault {
     }
 
     count = write_firings(dots, line, directions[at], profile.offset, edit buffer)
-    var left = buffer[..count]
-    while not left.is_empty() {
-      invariant @matches(link.state) and is_in_order(left, directions[at])
-      decreases left.size
+    @print_line(buffer[..count], directions[at], edit link)
+    prove is_struck_above(line.row + pin_count, link.sheet(), dots, profile.offset)
+  }
+}
 
-      size = count_before_gap(left, profile)
-      @print_run(left[..size], directions[at], edit link)
-      left = left[size..]
-    }
+// Prints a line's firings, and moves across its wide gaps.
+fn Head.print_line(edit self, firings: [Firing], direction: Direction, edit link: Link)
+    fails Fault {
+  spec row = old link.state.row else 0
+  proved require @is_ready(link, row) and is_in_order(firings, direction)
+  claim if succeeds { @is_ready(link, row) } else { is_unknown(link.state, link.profile) }
+  claim link.is_on_same_sheet(old link)
+  claim counts_passes(old link.passes, link.passes)
+  claim if succeeds { has_struck(link, old link, firings, direction) }
+
+  var done: Size = 0
+  while done < firings.size {
+    invariant @is_ready(link, row) and link.is_on_same_sheet(old link)
+    invariant done <= firings.size and has_struck(link, old link, firings[..done], direction)
+
+    size = count_before_gap(firings[done..], link.profile)
+    @print_run(firings[done..done + size], direction, edit link)
+    proof hits_add_up(firings, done, done + size, direction, link.profile.offset)
+    done += size
   }
 }
 
 // Prints firings that have no wide gap, in as many passes as the heat calls for. The passes follow
 // one another in the same direction, so a split adds no travel.
 fn Head.print_run(edit self, firings: [Firing], direction: Direction, edit link: Link) fails Fault {
-  proved require @matches(link.state) and is_in_order(firings, direction)
-  claim if succeeds { @matches(link.state) } else { link.state == unknown(link.profile) }
+  spec row = old link.state.row else 0
+  proved require @is_ready(link, row) and is_in_order(firings, direction)
+  claim if succeeds { @is_ready(link, row) } else { is_unknown(link.state, link.profile) }
+  claim link.is_on_same_sheet(old link)
   claim counts_passes(old link.passes, link.passes)
+  claim if succeeds { has_struck(link, old link, firings, direction) }
 
-  profile = link.profile
   proof order_gives_spacing(firings, direction)
-  pace = safe_pace(firings, profile)
-  var left = firings
-  while not left.is_empty() {
-    invariant @matches(link.state) and is_in_order(left, direction)
-    invariant lets_pins_recover(left, pace, profile.recovery)
-    decreases left.size
+  pace = safe_pace(firings, link.profile)
+  var done: Size = 0
+  while done < firings.size {
+    invariant @is_ready(link, row) and link.is_on_same_sheet(old link)
+    invariant done <= firings.size and has_struck(link, old link, firings[..done], direction)
 
-    start = left[0].position
-    if start != @position {
-      link.send(:move(start))
-      @wait((Int(start) - @position).abs() * profile.move_pace)
-      @position = start
-    }
-
-    (rest, count) = @plan_pass(left, pace, profile)
-    if rest > 0 { link.send(:rest(rest)) }
-    link.send(:pass(Pass { direction, pace, firings: left[..count] }))
-    left = left[count..]
+    size = @print_pass(firings[done..], direction, pace, edit link)
+    prove firings[done..][..size] == firings[done..done + size]
+    proof hits_add_up(firings, done, done + size, direction, link.profile.offset)
+    done += size
   }
+}
+
+// Prints as many of the firings as the heat allows in one pass, and returns how many that was.
+fn Head.print_pass(
+  edit self,
+  firings: [Firing],
+  direction: Direction,
+  pace: Pace,
+  edit link: Link,
+) -> Size fails Fault {
+  require not firings.is_empty()
+  spec row = old link.state.row else 0
+  proved require @is_ready(link, row) and is_in_order(firings, direction)
+  proved require pace >= link.profile.fastest_pace
+    and lets_pins_recover(firings, pace, link.profile.recovery)
+  claim if succeeds { @is_ready(link, row) } else { is_unknown(link.state, link.profile) }
+  claim link.is_on_same_sheet(old link)
+  claim counts_passes(old link.passes, link.passes)
+  claim if succeeds { 1 <= result <= firings.size }
+  claim if succeeds { has_struck(link, old link, firings[..result], direction) }
+
+  start = firings[0].position
+  if start != @position {
+    link.send(:move(start))
+    @wait((Int(start) - @position).abs() * link.profile.move_pace)
+    @position = start
+  }
+
+  (rest, count) = @plan_pass(firings, pace, link.profile)
+  if rest > 0 { link.send(:rest(rest)) }
+  link.send(:pass(Pass { direction, pace, firings: firings[..count] }))
+  count
 }
 
 // Returns the rest before the next pass and the number of firings in it, and brings the head up to
