@@ -6,7 +6,7 @@ pub module
 
 import ./bitmap
 import ./plan/link { Link, counts_passes }
-import ./plan/model { is_unknown }
+import ./plan/model { Sheet, is_copy, is_unknown }
 import ./plan/planner { Head }
 import ./printer { Printer }
 
@@ -53,12 +53,19 @@ pub unique type Driver { link: Link, head: Head? = none }
     is_unknown(@link.state, @link.profile)
   }
 
-pub fn Driver.new(profile: Profile = Profile {}) -> Driver { Driver { link: Link.new(profile) } }
+pub fn Driver.new(profile: Profile = Profile {}) -> Driver {
+  claim result.link.profile == profile
+
+  Driver { link: Link.new(profile) }
+}
 
 // Prints each form on fresh paper, in order, and stops at the first fault. Once that's put right,
 // call this again with `forms[stopped.completed..]`.
 pub fn Driver.print(edit self, forms: [Form]) fails TooLarge | Stopped uses Printer {
+  // Every command goes through the one link, whose claims cover heat, recovery and position.
   claim never uses Printer except [Link.send]
+  claim never uses Link.new
+  claim @link.profile == old @link.profile
 
   // A batch is refused just when a form doesn't fit, and then the printer isn't touched.
   claim (fails TooLarge(_)) == any form in forms { not fits(form, @link.profile) }
@@ -100,6 +107,30 @@ pub fn Driver.print(edit self, forms: [Form]) fails TooLarge | Stopped uses Prin
     }
   }
 
+  // A sheet from an earlier call is never struck again, whether it was whole or spoiled.
+  spec earlier = (old self).sheets()
+  claim earlier.is_prefix_of(@sheets())
+
+  // Each form that's called complete has a sheet of its own, on which each of its dots was struck
+  // exactly once, in its place, and nothing else was.
+  claim if succeeds {
+    @sheets().size == earlier.size + forms.size
+      and has_copies(@sheets(), earlier.size, forms, @link.profile)
+  }
+
+  claim if fails Stopped(stopped) {
+    stopped.completed <= forms.size
+      and has_copies(@sheets(), earlier.size, forms[..stopped.completed], @link.profile)
+  }
+
+  // At most one more sheet was loaded, and it's called spoiled just if it was sent a pass.
+  claim if fails Stopped(stopped) {
+    next = earlier.size + stopped.completed
+    @sheets().size <= next + 1
+      and (stopped.reprint is :spoiled(_))
+        == (@sheets().get(next) is some(sheet) and sheet.passes.size > 0)
+  }
+
   for at, form in forms {
     if form.dots.width > @link.profile.columns or form.dots.height > @link.profile.rows {
       fail TooLarge { at, name: form.name }
@@ -107,6 +138,9 @@ pub fn Driver.print(edit self, forms: [Form]) fails TooLarge | Stopped uses Prin
   }
 
   for at, form in forms {
+    invariant earlier.is_prefix_of(@sheets()) and @sheets().size == earlier.size + at
+    invariant has_copies(@sheets(), earlier.size, forms[..at], @link.profile)
+
     earlier_passes = @link.passes
     @strike(form.dots) catch fault {
       is_marked = @link.passes > earlier_passes
@@ -128,8 +162,18 @@ pub fn Driver.print(edit self, forms: [Form]) fails TooLarge | Stopped uses Prin
   }
 }
 
+// Every form that the driver has loaded, with the passes that it sent for it.
+spec fn Driver.sheets(self) -> [Sheet] { @link.state.sheets }
+
 spec fn fits(form: Form, profile: Profile) -> Bool {
   form.dots.width <= profile.columns and form.dots.height <= profile.rows
+}
+
+// The sheets from `first` on begin with a copy of each form, in order.
+spec fn has_copies(sheets: [Sheet], first: Int, forms: [Form], profile: Profile) -> Bool {
+  every at, form in forms {
+    sheets.get(first + at) is some(sheet) and is_copy(sheet, form.dots, profile.offset)
+  }
 }
 
 // Loads a fresh form and strikes its dots.
@@ -143,6 +187,15 @@ fn Driver.strike(edit self, dots: Bitmap) fails Fault {
 
   claim counts_passes(old @link.passes, @link.passes)
   claim fails == any Printer.run(_) returned answer { answer is not :done }
+
+  // Only a fresh sheet is struck, and if all goes well it's a copy of the form.
+  spec earlier = (old self).sheets()
+  claim earlier.is_prefix_of(@sheets()) and @sheets().size <= earlier.size + 1
+  claim @link.passes - old @link.passes
+    == if @sheets().size > earlier.size { @link.sheet().passes.size } else { 0 }
+  claim if succeeds {
+    @sheets().size > earlier.size and is_copy(@link.sheet(), dots, @link.profile.offset)
+  }
 
   // The head is only put back if all goes well, since a fault leaves its position and heat unknown.
   var head = @head.take() else {
