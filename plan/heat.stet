@@ -3,6 +3,9 @@ import ../printer { Firing, Heat, Micros, Pace, Profile }
 import ./model { level_after }
 import ./pace { distance }
 
+// Firings that are a column apart can't number more, since a position has 16 bits.
+pub const most_firings = 1 << 14
+
 // The first `count` firings can be one pass, after this rest. They leave the head at `heat_after`.
 pub data Allowance { count: Size, rest: Micros, heat_after: Heat }
 
@@ -13,6 +16,8 @@ pub data Allowance { count: Size, rest: Micros, heat_after: Heat }
 // head then rests only as long as those firings need.
 pub fn allowance(firings: [Firing], pace: Pace, heat: Heat, profile: Profile) -> Allowance {
   require not firings.is_empty()
+  proved require firings.size <= most_firings
+  claim never panics
 
   // Every pass gets something done.
   claim 1 <= result.count <= firings.size
@@ -35,6 +40,7 @@ pub fn allowance(firings: [Firing], pace: Pace, heat: Heat, profile: Profile) ->
   spec coolest = level
   for at, firing in firings {
     invariant count == at and previous == firings[max(at - 1, 0)]
+    invariant rise >= -at * (1 << 48)
     invariant 0 <= level <= profile.heat_limit and coolest + rise <= level
     invariant 0 <= highest_rise <= profile.heat_limit - coolest and rise <= highest_rise
 

@@ -48,6 +48,8 @@ pub fn firing_position(column: Column, direction: Direction, offset: Offset) -> 
 
 // Starts each line at the next row that has a dot, which gives the fewest lines that there can be.
 pub simd fn find_lines(dots: Bitmap) -> List<Line> {
+  claim result.size <= dots.height
+
   // The lines go down the form without overlapping, and leave out no dot.
   claim every at, line in result {
     spans(line, dots)
@@ -65,6 +67,7 @@ pub simd fn find_lines(dots: Bitmap) -> List<Line> {
         and are_blank(dots, row_after(lines, at), line.row)
     }
 
+    invariant lines.size <= min(row, dots.height)
     invariant row_after(lines, lines.size) <= row
       and are_blank(dots, row_after(lines, lines.size), row)
 
@@ -139,6 +142,7 @@ pub simd fn write_firings(
 ) -> Size {
   require out.size >= dots.width
   proved require spans(line, dots)
+  claim never panics
   claim result <= out.size and is_in_order(out[..result], direction)
 
   // The firings strike each dot of the line once, and strike nothing else.
@@ -146,7 +150,7 @@ pub simd fn write_firings(
 
   var count: Size = 0
   for word in line.first / 64..line.last / 64 + 1 {
-    invariant count <= out.size
+    invariant count <= min(64 * word, out.size)
       and is_written(64 * word, out[..count], dots, line.row, direction, offset)
 
     (block, all_inked) = read_block(dots, line.row, word)
@@ -157,7 +161,7 @@ pub simd fn write_firings(
     while inked != 0 {
       invariant 0 <= from <= 64
         and every k in 0..64 { has_bit(inked, k) == (k >= from and has_bit(all_inked, k)) }
-      invariant count <= out.size
+      invariant count <= min(64 * word + from, out.size)
         and is_written(64 * word + from, out[..count], dots, line.row, direction, offset)
 
       at = masks.first_set_bit(inked)
@@ -239,10 +243,12 @@ inline fn read_block(dots: Bitmap, row: Height, word: Size) -> ([u64; pin_count]
     }
   }
 
-  claim every pin in 0..pin_count {
-    every k in 0..64 {
-      if has_bit(result.0[pin], k) { has_bit(result.1, k) }
-    }
+  claim every k in 0..64 {
+    has_bit(result.1, k) == any pin in 0..pin_count { has_bit(result.0[pin], k) }
+  }
+
+  claim every k in 0..64 {
+    if has_bit(result.1, k) { 64 * word + k < dots.width }
   }
 
   var block = [u64(0); pin_count], inked: u64 = 0
@@ -268,6 +274,7 @@ inline fn read_block(dots: Bitmap, row: Height, word: Size) -> ([u64; pin_count]
 
 // Turns nine rows of 64 dots into 64 columns of nine, 16 columns to a vector.
 inline fn transpose(rows: [u64; pin_count]) -> [u16; 64] {
+  claim every pins in result { pins < 1 << pin_count }
   claim every column in 0..64 {
     every pin in 0..pin_count { has_bit(result[column], pin) == has_bit(rows[pin], column) }
   }

@@ -62,3 +62,7 @@ pub spec fn Link.is_on_same_sheet(self, before: Link) -> Bool {
 pub spec fn counts_passes(before: Int, after: Int) -> Bool {
   after >= before and (after > before) == any Printer.run(sent) returned _ { sent is :pass(_) }
 }
+
+pub spec fn has_met_fault() -> Bool {
+  any Printer.run(_) returned answer { answer is not :done }
+}

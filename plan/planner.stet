@@ -5,12 +5,12 @@ import ../bitmap { Bitmap }
 import ../printer {
   Direction, Fault, Firing, Heat, Micros, Pace, Pass, Position, Profile, pin_count,
 }
-import ./heat { allowance, later_firings_add_nothing }
+import ./heat { allowance, later_firings_add_nothing, most_firings }
 import ./lines { find_lines, row_after, write_firings }
-import ./link { Link, counts_passes }
+import ./link { Link, counts_passes, has_met_fault }
 import ./model {
-  Sheet, State, hits, is_copy, is_in_order, is_unknown, lets_pins_recover, level_after, stays_cool,
-  times_struck, unknown, wanted,
+  Sheet, State, apart, hits, is_copy, is_in_order, is_unknown, lets_pins_recover, level_after,
+  stays_cool, times_struck, unknown, wanted,
 }
 import ./pace { count_before_gap, order_gives_spacing, safe_pace }
 import ./route { choose_directions }
@@ -38,6 +38,7 @@ pub fn Head.print(edit self, dots: Bitmap, edit link: Link) fails Fault {
   claim if succeeds { @matches(link.state) } else { is_unknown(link.state, link.profile) }
   claim link.is_on_same_sheet(old link)
   claim counts_passes(old link.passes, link.passes)
+  claim fails == has_met_fault()
 
   // Every dot is struck exactly once, in its place, and no other is.
   claim if succeeds { is_copy(link.sheet(), dots, link.profile.offset) }
@@ -73,12 +74,14 @@ fn Head.print_line(edit self, firings: [Firing], direction: Direction, edit link
   claim if succeeds { @is_ready(link, row) } else { is_unknown(link.state, link.profile) }
   claim link.is_on_same_sheet(old link)
   claim counts_passes(old link.passes, link.passes)
+  claim fails == has_met_fault()
   claim if succeeds { has_struck(link, old link, firings, direction) }
 
   var done: Size = 0
   while done < firings.size {
     invariant @is_ready(link, row) and link.is_on_same_sheet(old link)
     invariant done <= firings.size and has_struck(link, old link, firings[..done], direction)
+    decreases firings.size - done
 
     size = count_before_gap(firings[done..], link.profile)
     @print_run(firings[done..done + size], direction, edit link)
@@ -95,6 +98,7 @@ fn Head.print_run(edit self, firings: [Firing], direction: Direction, edit link:
   claim if succeeds { @is_ready(link, row) } else { is_unknown(link.state, link.profile) }
   claim link.is_on_same_sheet(old link)
   claim counts_passes(old link.passes, link.passes)
+  claim fails == has_met_fault()
   claim if succeeds { has_struck(link, old link, firings, direction) }
 
   proof order_gives_spacing(firings, direction)
@@ -103,6 +107,7 @@ fn Head.print_run(edit self, firings: [Firing], direction: Direction, edit link:
   while done < firings.size {
     invariant @is_ready(link, row) and link.is_on_same_sheet(old link)
     invariant done <= firings.size and has_struck(link, old link, firings[..done], direction)
+    decreases firings.size - done
 
     size = @print_pass(firings[done..], direction, pace, edit link)
     prove firings[done..][..size] == firings[done..done + size]
@@ -127,6 +132,7 @@ fn Head.print_pass(
   claim if succeeds { @is_ready(link, row) } else { is_unknown(link.state, link.profile) }
   claim link.is_on_same_sheet(old link)
   claim counts_passes(old link.passes, link.passes)
+  claim fails == has_met_fault()
   claim if succeeds { 1 <= result <= firings.size }
   claim if succeeds { has_struck(link, old link, firings[..result], direction) }
 
@@ -135,6 +141,11 @@ fn Head.print_pass(
     link.send(:move(start))
     @wait((Int(start) - @position).abs() * link.profile.move_pace)
     @position = start
+  }
+
+  prove firings.size <= most_firings by {
+    order_gives_spacing(firings, direction)
+    prove apart(firings[0], firings[firings.size - 1]) >= 4 * (firings.size - 1)
   }
 
   (rest, count) = @plan_pass(firings, pace, link.profile)
@@ -147,6 +158,8 @@ fn Head.print_pass(
 // the end of that pass.
 fn Head.plan_pass(edit self, firings: [Firing], pace: Pace, profile: Profile) -> (Micros, Size) {
   require not firings.is_empty()
+  proved require firings.size <= most_firings
+  claim never panics
   claim 1 <= result.1 <= firings.size
 
   // After the rest, every pin is ready and the pass stays within the limit.

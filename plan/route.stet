@@ -1,4 +1,5 @@
 // Chooses the direction of each line.
+import ../bitmap { max_rows }
 import ../printer { Direction, Offset, Position }
 import ./lines { Line, firing_position }
 
@@ -9,6 +10,8 @@ data Remaining { rightward: Int, leftward: Int }
 // `position`. Starting each line at its nearer end isn't enough, since that can leave the carriage
 // far from the line after it.
 pub fn choose_directions(lines: [Line], position: Position, offset: Offset) -> List<Direction> {
+  proved require lines.size <= max_rows
+  claim never panics
   claim result.size == lines.size
   claim travel(lines, result, position, offset) == least_travel(lines, 0, position, offset)
 
@@ -91,6 +94,8 @@ spec fn stop(lines: [Line], directions: [Direction], from: Int, offset: Offset) 
 
 // Tries both directions for each line from `at` on.
 pub spec fn least_travel(lines: [Line], at: Int, from: Int, offset: Offset) -> Int {
+  claim result >= 0
+  claim if -32_768 <= from <= 32_768 { result <= 65_536 * max(lines.size - at, 0) }
   decreases lines.size - at
 
   if at < 0 or at >= lines.size { return 0 }
