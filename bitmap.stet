@@ -74,13 +74,7 @@ pub fn Bitmap.from_picture(rows: [Str]) -> Bitmap fails BitmapError {
   height = Height.of(rows.size) else fail BitmapError.too_long(rows.size)
   var bitmap = Bitmap.blank(width, height)
   for row, text in rows {
-    invariant bitmap.width == width and bitmap.height == height
-    invariant every x: Int {
-      every y: Int { bitmap.is_dot(x, y) == (y < row and is_drawn(rows, x, y)) }
-    }
-
     for column, character in text.bytes {
-      invariant bitmap.width == width and bitmap.height == height
       invariant every x: Int {
         every y: Int {
           bitmap.is_dot(x, y) == ((y < row or y == row and x < column) and is_drawn(rows, x, y))
@@ -133,17 +127,7 @@ pub fn Bitmap.from_packed(width: Width, bytes: [u8]) -> Bitmap fails BitmapError
       }
     }
 
-    spec before = words
     push_row(edit words, bytes[row * row_size..(row + 1) * row_size], width)
-    prove every y in 0..row {
-      every x in 0..64 * width.ceil_div(64) {
-        bit_at(words, width, x, y) == bit_at(before, width, x, y)
-      }
-    }
-
-    prove every x in 0..64 * width.ceil_div(64) {
-      bit_at(words, width, x, row) == (x < width and is_packed(bytes, width, x, row))
-    }
   }
 
   Bitmap { width, height, words }

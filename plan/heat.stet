@@ -70,18 +70,3 @@ pub fn allowance(firings: [Firing], pace: Pace, heat: Heat, profile: Profile) ->
   rest = max(heat + highest_rise - profile.heat_limit, 0)
   Allowance { count, rest, heat_after: max(level, heat - rest + rise) }
 }
-
-// The heat after a firing doesn't depend on where the pass ends.
-pub proof fn later_firings_add_nothing(
-  size: Int,
-  firings: [Firing],
-  pace: Int,
-  start: Int,
-  strike_heat: Int,
-) {
-  require 0 <= size <= firings.size
-  claim every count in 0..size + 1 {
-    level_after(count, firings[..size], pace, start, strike_heat)
-      == level_after(count, firings, pace, start, strike_heat)
-  }
-}

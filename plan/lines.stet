@@ -67,7 +67,6 @@ pub simd fn find_lines(dots: Bitmap) -> List<Line> {
         and are_blank(dots, row_after(lines, at), line.row)
     }
 
-    invariant lines.size <= min(row, dots.height)
     invariant row_after(lines, lines.size) <= row
       and are_blank(dots, row_after(lines, lines.size), row)
 
@@ -106,7 +105,6 @@ inline fn line_at(dots: Bitmap, row: Height) -> Line {
   right = merged.find_last_where(word => word != 0) else panic("the top row has a dot")
   first = 64 * left + merged[left].trailing_zeros()
   last = 64 * right + merged[right].bit_width() - 1
-  proof ends_of(merged[left])
   proof ends_of(merged[right])
   prove every column in 0..64 * merged.size {
     if has_bit(merged[column / 64], column % 64) { first <= column <= last }
@@ -178,7 +176,6 @@ pub simd fn write_firings(
       spec before = out[..count]
       out[count] = Firing { position, pins: columns[at] }
       proof add_column(64 * word + at, before, out[count], dots, line.row, direction, offset)
-      prove out[..count + 1] == before + [out[count]]
       count += 1
       inked = masks.clear_first_set_bit(inked)
       spec from = at + 1
@@ -196,16 +193,9 @@ pub simd fn write_firings(
   }
 
   spec forward = out[..count]
-  prove strikes_up_to(dots.width, forward, dots, line.row, direction, offset)
   if direction is :leftward {
     out[..count].reverse()
     prove out[..count] == forward.reversed()
-    prove every step: Int {
-      every pin: Int {
-        hits(forward.reversed(), direction, offset, step, pin)
-          == hits(forward, direction, offset, step, pin)
-      }
-    }
   }
 
   count
@@ -253,18 +243,6 @@ inline fn read_block(dots: Bitmap, row: Height, word: Size) -> ([u64; pin_count]
 
   var block = [u64(0); pin_count], inked: u64 = 0
   for pin in 0..min(pin_count, dots.height - row) {
-    invariant every done in 0..pin_count {
-      every k in 0..64 {
-        has_bit(block[done], k) == (done < pin and dots.is_dot(64 * word + k, row + done))
-      }
-    }
-
-    invariant every done in 0..pin_count {
-      every k in 0..64 {
-        if has_bit(block[done], k) { has_bit(inked, k) }
-      }
-    }
-
     block[pin] = dots.row_words(row + pin)[word]
     inked |= block[pin]
   }

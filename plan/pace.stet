@@ -19,13 +19,6 @@ pub spec fn is_spaced(firings: [Firing]) -> Bool {
 pub proof fn order_gives_spacing(firings: [Firing], direction: Direction) {
   require is_in_order(firings, direction)
   claim is_spaced(firings)
-
-  prove every earlier in 0..firings.size {
-    every later in earlier..firings.size {
-      steps = Int(firings[later].position) - firings[earlier].position
-      (if direction is :leftward { -steps } else { steps }) >= (later - earlier) * steps_per_column
-    }
-  }
 }
 
 // Returns how many firings come before the first gap that's quicker to skip, by stopping, moving

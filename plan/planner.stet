@@ -5,7 +5,7 @@ import ../bitmap { Bitmap }
 import ../printer {
   Direction, Fault, Firing, Heat, Micros, Pace, Pass, Position, Profile, pin_count,
 }
-import ./heat { allowance, later_firings_add_nothing, most_firings }
+import ./heat { allowance, most_firings }
 import ./lines { find_lines, row_after, write_firings }
 import ./link { Link, counts_passes, has_met_fault }
 import ./model {
@@ -172,13 +172,6 @@ fn Head.plan_pass(edit self, firings: [Firing], pace: Pace, profile: Profile) ->
   to_recover = max(@recovering - profile.start_time, 0)
   @wait(to_recover + profile.start_time)
   allowed = allowance(firings, pace, @heat, profile)
-  proof later_firings_add_nothing(
-    allowed.count,
-    firings,
-    pace,
-    @heat - allowed.rest,
-    profile.strike_heat,
-  )
   @position = firings[allowed.count - 1].position
   @heat = allowed.heat_after
   @recovering = profile.recovery
