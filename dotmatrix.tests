@@ -41,6 +41,12 @@ test "each form of a batch gets its own sheet" with Printer = Simulator.new(smal
     == [Set.of([(0, 0), (2, 0)]), Set.of([(0, 0), (1, 0), (1, 9), (2, 9)]), Set<(Int, Int)>()]
 }
 
+test "each form is loaded, struck and ejected" with Printer = Recorder {} {
+  var driver = Driver.new(Profile { ..small, strike_heat: 0 })
+  driver.print([form("Dot", ["#"]), form("Blank", [])])
+  expect Printer.sent == ["home", "load", "rightward at 100: 0:1", "eject", "load", "eject"]
+}
+
 type HomeCounter { count: Int = 0 }
 
 HomeCounter is Printer {
