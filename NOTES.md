@@ -31,4 +31,4 @@
 - A form whose passes were all confirmed is complete, even if a fault then stops it being ejected.
 - A late, canceled or garbled answer stops the batch as a power dip does, as the fault `no_answer`.
 - A form with no dots still uses a sheet. A form is too large if its bitmap is, even where the part
-  that overhangs is blank.
+  that overhangs is blank. If several are, the refusal names the first.

@@ -63,26 +63,51 @@ bench/main.stet times the driver alone. On one core, planning a full ledger page
 and the largest form, filled with noise, takes 0.6 s. The driver holds one line's firings at a time.
 
 ## What's proved
+These hold for any forms, any profile, a fault at any command, and any number of calls of
+`Driver.print` on one driver.
+- **Dots.** Each form that's called complete has a sheet of its own. Each of its dots is struck there
+  exactly once and in its place, whichever way the head was going, and nothing else is struck.
+- **Recovery.** No pin fires again before its recovery time.
+- **Heat.** No firing takes the head over its limit. This and recovery hold within a pass, and from
+  one pass, form or call to the next, and after a fault.
 - **Faults.** Nothing is sent after a fault, and every fault is reported. Forms are printed in order,
   and one counts as complete just when the printer has confirmed each command before its eject. The
-  report names the first that isn't. No pass is sent until the printer has confirmed a fresh form.
-- **Size.** A batch is refused just when a form is larger than the paper, and then nothing is sent.
-- **Heat.** Given the head's heat at its start, a pass stays within the limit after the rest that's
-  planned for it, and the estimate that it leaves is exact.
-- **Recovery.** Given firings that are in order and a column or more apart, the pace that's chosen
-  lets every pin recover within the pass.
-- **Offset.** The firing position for a column puts the dot on that column, in both directions.
+  report names the first that isn't, and calls it spoiled just if one of its passes was sent.
+- **Fresh paper.** No pass is sent until the printer has confirmed a fresh form, and a sheet from an
+  earlier call is never struck again.
+- **Size.** A batch is refused just when a form is larger than the paper. Then nothing is sent, and
+  the refusal names the first such form.
+- **No panics.** `Driver.print` doesn't panic, unless your `Printer` does, or it has sent 2^63
+  passes.
+
+Two more are about the parts.
+- **Bitmaps.** A bitmap that `blank`, `set`, `from_picture` or `from_packed` gives you has just the
+  dots that you asked for, and `has_dot` reports them.
 - **Travel.** Given a form's lines and the carriage's position, no other directions for those lines
   give less travel.
 
+### Where the proofs stop
+They're about the commands that are sent, and take plan/model.stet's word for what a printer does
+with them. So a reviewer should read that file. It assumes that:
+- the profile's figures are right, and a command that's confirmed was carried out in full
+- nothing else sends the printer commands while the driver is in use, not even a second `Driver`
+- a printer that the driver hasn't seen yet is no hotter than its limit
+
+No real printer has been tried.
+
 ## What's only tested
-That every dot is struck exactly once and in its place is only tested. So are reading a bitmap,
-finding its lines and firings, carrying the heat and the pins' recovery from one pass to the next,
-and whether a report says "spoiled" or "unstarted".
+- The carriage stays on its rail, and each complete form is ejected.
+- A report gives the right kind of fault, and its message is worded right.
+- The work is done without waste. Blank space is skipped, a pace is the fastest that's safe, a rest
+  is no longer than it must be, and the directions are chosen for the form's true margins and the
+  carriage's true position.
+- Which pictures and packed rows are refused, and what `Bitmap.picture` draws.
+- The simulator, whose tests break each of its rules in turn.
 
 The tests compare the fast code with plain versions, and print generated forms on generated printers
-in the simulator, which checks every strike's place, time and heat. They put a fault at every moment
-of a small batch, and test/largest.stet prints the largest form. No real printer has been tried.
+in the simulator, which checks every strike's place, time and heat, and shares no code with the
+model. They put a fault at every moment of a small batch, and check that a batch gives the same
+commands however it's divided among calls. test/largest.stet prints the largest form.
 
-A `Profile`'s ranges and the bounds of `Bitmap.set` are checked at run time, and panic if they're
-broken.
+A `Profile`'s ranges, the bounds of `Bitmap.set`, and that `from_packed` gets a width above 0 are
+checked at run time, and panic if they're broken.
