@@ -26,6 +26,21 @@ test "a wide gap is crossed by a move, and each side has its own pace" {
     == ["rightward at 200: 0:1 4:1", "move(400)", "rightward at 100: 400:1 408:1"]
 }
 
+test "a gap that a slowed pass would crawl across is skipped" {
+  expect commands(cold_head(), ["##" + ".".repeat(48) + "#.#"])
+    == ["rightward at 200: 0:1 4:1", "move(200)", "rightward at 100: 200:1 208:1"]
+
+  // This carriage moves no faster than it can print, but the pins slow the pass twentyfold.
+  profile = Profile { move_pace: 100, recovery: 8000 }
+  expect commands(cold_head(), ["##" + ".".repeat(956) + "##"], profile)
+    == ["rightward at 2000: 0:1 4:1", "move(3832)", "rightward at 2000: 3832:1 3836:1"]
+}
+
+test "a gap isn't skipped if a new pass would have to wait longer for the pins" {
+  profile = Profile { start_time: 300, recovery: 50_000 }
+  expect commands(cold_head(), ["#", "..#", "....#"], profile) == ["rightward at 100: 0:1 8:2 16:4"]
+}
+
 test "a line that's too heavy is split, with a rest between its passes" {
   profile = Profile { start_time: 1000, strike_heat: 2000, heat_limit: 18_000, resume_heat: 0 }
   expect commands(cold_head(), ["###", "###", "###", "###"], profile)
