@@ -1,5 +1,5 @@
-import ../printer { Printer }
-import ../samples { Figures, Recorder, Sketch, struck_dots }
+import ../printer { Command, Printer }
+import ../samples { Figures, Recorder, Sketch, Stroke, firings_of, struck_dots }
 import ../simulator { Simulator }
 
 fn cold_head() -> Head { Head { position: 0, heat: 0, recovering: 0 } }
@@ -71,5 +71,74 @@ test "any form comes out right on any printer, and the estimate is the true heat
 
     expect struck_dots(simulator.sheets[copy_number]) == sketch.dots()
     expect head.heat == simulator.heat
+  }
+}
+
+// Strokes in clusters, with this many more blank columns before each cluster.
+type Clusters = List<(u8, Cluster)> where 1 <= it.size <= 6
+type Cluster = List<Stroke> where 1 <= it.size <= 6
+
+fn line_of(clusters: Clusters, direction: Direction) -> List<Firing> {
+  var firings = List<Firing>()
+  for (blank, strokes) in clusters {
+    from = (firings.last()?.position else 0) + 4 * i16(blank)
+    for firing in firings_of(strokes, :rightward) {
+      firings.push(Firing { ..firing, position: from + firing.position })
+    }
+  }
+
+  if direction is :leftward { firings.reverse() }
+  firings
+}
+
+// A printer that adds up the time, and notes the steps and the pace of each gap within a pass.
+data Stopwatch { profile: Profile, position: Int, elapsed: Int = 0, crossed: List<(Int, Int)> = [] }
+
+fn Stopwatch.go_to(edit self, position: Int, pace: Int) -> Int {
+  steps = (position - replace(edit @position, position)).abs()
+  @elapsed += steps * pace
+  steps
+}
+
+Stopwatch is Printer {
+  fn run(edit self, command: Command) -> Printer.run {
+    match command {
+      :move(position) => { _ = @go_to(position, @profile.move_pace) }
+      :rest(time) => @elapsed += time
+      :pass(pass) => {
+        @elapsed += @profile.start_time
+        for firing in pass.firings[1..] {
+          steps = @go_to(firing.position, pass.pace)
+          @crossed.push((steps, pass.pace))
+        }
+      }
+      else => panic("a line only takes moves, rests and passes")
+    }
+
+    :done
+  }
+}
+
+// Heat is left out, since a rest would hide the time that a gap takes.
+test "a line is no slower than one pass, and crosses no gap that would be quicker to skip" (
+  clusters: Clusters,
+  direction: Direction,
+  figures: Figures,
+) {
+  profile = Profile { ..figures.profile(), strike_heat: 0 }
+  firings = line_of(clusters, direction)
+  (first, last) = (firings[0].position, firings[firings.size - 1].position)
+  var head = Head { ..cold_head(), position: first }, link = Link.new(profile)
+  var watch = Stopwatch { profile, position: first }
+  with Printer = edit watch { head.print_line(firings, direction, edit link) }
+
+  in_one_pass = profile.start_time + (Int(last) - first).abs() * safe_pace(firings, profile)
+  expect watch.elapsed <= in_one_pass
+
+  for (steps, pace) in watch.crossed {
+    to_skip = max(steps * profile.move_pace + profile.start_time, profile.recovery)
+
+    // A pace is a whole number, so it may have been rounded up by less than 1.
+    expect steps * (pace - 1) < to_skip
   }
 }
