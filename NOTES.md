@@ -23,8 +23,8 @@
   limit and that every pin has just fired.
 - A pass is delayed if the head needn't cool below the profile's `resume_heat` to let it through.
   Otherwise it's split between two columns, and its parts go in the same direction.
-- A gap in a line is skipped if moving and starting again is quicker than crossing it at the
-  fastest printing pace.
+- A gap in a line is skipped if moving and starting again, with any wait for the pins, is quicker
+  than crossing it at the pace that the dots around it call for.
 - Travel is made least for each form by itself, without a look at the next. A tie goes rightward.
 - A form is spoiled as soon as a pass of it has been sent, and until its last pass is confirmed. So
   a spoiled copy may look blank, or whole.

@@ -21,17 +21,22 @@ pub proof fn order_gives_spacing(firings: [Firing], direction: Direction) {
   claim is_spaced(firings)
 }
 
-// Returns how many firings come before the first gap that's quicker to skip, by stopping, moving
-// and starting again, than to cross in a pass.
-pub fn count_before_gap(firings: [Firing], profile: Profile) -> Size {
+// Returns how many firings come before the first gap that's quicker to skip than to cross at
+// `pace`.
+pub fn count_before_gap(firings: [Firing], pace: Pace, profile: Profile) -> Size {
   claim min(1, firings.size) <= result <= firings.size
 
-  saved_per_step = profile.fastest_pace - profile.move_pace
   for at in 1..firings.size {
-    if distance(firings[at - 1], firings[at]) * saved_per_step > profile.start_time { return at }
+    if is_worth_skipping(distance(firings[at - 1], firings[at]), pace, profile) { return at }
   }
 
   firings.size
+}
+
+// To skip a gap is to stop, move and start again, and the new pass waits for every pin to recover.
+// A pace that's set by the recovery has been rounded up, which is no reason to stop at each column.
+fn is_worth_skipping(steps: Steps, pace: Pace, profile: Profile) -> Bool {
+  steps * (pace - profile.move_pace) > profile.start_time and steps * (pace - 1) >= profile.recovery
 }
 
 // Returns the fastest pace at which every pin recovers before it fires again. Slowing down once

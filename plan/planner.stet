@@ -77,13 +77,22 @@ fn Head.print_line(edit self, firings: [Firing], direction: Direction, edit link
   claim fails == has_met_fault()
   claim if succeeds { has_struck(link, old link, firings, direction) }
 
-  var done: Size = 0
+  // A stretch ends at a gap that's worth skipping at any pace. If its pins call for a slower pace,
+  // then its narrower gaps may be worth skipping too.
+  var done: Size = 0, stretch_end: Size = 0, pace = link.profile.fastest_pace
   while done < firings.size {
     invariant @is_ready(link, row) and link.is_on_same_sheet(old link)
-    invariant done <= firings.size and has_struck(link, old link, firings[..done], direction)
+    invariant done <= stretch_end <= firings.size
+    invariant has_struck(link, old link, firings[..done], direction)
     decreases firings.size - done
 
-    size = count_before_gap(firings[done..], link.profile)
+    if done == stretch_end {
+      stretch_end += count_before_gap(firings[done..], link.profile.fastest_pace, link.profile)
+      proof order_gives_spacing(firings[done..stretch_end], direction)
+      pace = safe_pace(firings[done..stretch_end], link.profile)
+    }
+
+    size = count_before_gap(firings[done..stretch_end], pace, link.profile)
     @print_run(firings[done..done + size], direction, edit link)
     proof hits_add_up(firings, done, done + size, direction, link.profile.offset)
     done += size
