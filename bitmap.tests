@@ -17,6 +17,11 @@ test "the limits of the printer's counters are accepted, and one more is refused
   expect Bitmap.from_picture(List.filled(65_536, "#"[..])) fails :too_long(65_536)
 }
 
+test "a packed picture whose header gives an impossible width is refused" {
+  header = each("8001", "0", "-8", "9223372036854775807")
+  expect Bitmap.from_packed(try header.to_int(), []) fails _
+}
+
 test "packed rows start with the highest bit, and their spare bits are ignored" {
   bitmap = Bitmap.from_packed(10, [0b1100_0001, 0b0111_1111, 0, 0b1000_0000])
   expect bitmap == Bitmap.from_picture(["##.....#.#", "........#."])
