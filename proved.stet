@@ -1,5 +1,5 @@
 // Claims that can't stand on the functions that they're about.
-import ./dotmatrix { Driver, Form }
+import ./dotmatrix { Bitmap, Driver, Form }
 import ./plan/link { Link }
 
 // A panic would leave the clerk with no report. On Driver.print, this claim would also forbid a
@@ -9,4 +9,12 @@ pub fn printing_never_panics(edit driver: Driver, forms: [Form]) {
   claim never panics except [Link.send]
 
   driver.print(forms)
+}
+
+// A picture may come from a file, so whatever is wrong with it has to be refused, and not crash.
+pub fn reading_never_panics(rows: [Str], width: Int, bytes: [u8]) {
+  claim never panics
+
+  _ = Bitmap.from_picture(rows) catch _ {}
+  _ = Bitmap.from_packed(width, bytes) catch _ {}
 }
