@@ -109,5 +109,5 @@ in the simulator, which checks every strike's place, time and heat, and shares n
 model. They put a fault at every moment of a small batch, and check that a batch gives the same
 commands however it's divided among calls. test/largest.stet prints the largest form.
 
-A `Profile`'s ranges, the bounds of `Bitmap.set`, and that `from_packed` gets a width above 0 are
-checked at run time, and panic if they're broken.
+A `Profile`'s ranges, the size given to `Bitmap.blank` and the bounds of `Bitmap.set` are checked at
+run time, and panic if they're broken.

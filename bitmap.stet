@@ -11,6 +11,7 @@ pub type Width = Int where 0 <= it <= max_columns
 pub type Height = Int where 0 <= it <= max_rows
 
 pub type BitmapError =
+  | too_narrow(Int)  // Packed rows need a column, or there's no telling how many there are.
   | too_wide(Int)
   | too_long(Int)
   | partial_row
@@ -19,6 +20,7 @@ pub type BitmapError =
 BitmapError is Shown {
   fn text(self) -> Text {
     match self {
+      :too_narrow(columns) => "packed rows can't be {columns} columns wide"
       :too_wide(columns) => "{columns} columns is more than the printer's limit of {max_columns}"
       :too_long(rows) => "{rows} rows is more than the printer's limit of {max_rows}"
       :partial_row => "the bytes end partway through a row"
@@ -98,8 +100,7 @@ spec fn is_drawn(rows: [Str], column: Int, row: Int) -> Bool {
 
 // Reads rows of eight dots to a byte, as in the body of a PBM file. The highest bit is the leftmost
 // dot, each row starts a new byte, and the spare bits at the end of a row are ignored.
-pub fn Bitmap.from_packed(width: Width, bytes: [u8]) -> Bitmap fails BitmapError {
-  require width > 0
+pub fn Bitmap.from_packed(width: Int, bytes: [u8]) -> Bitmap fails BitmapError {
   claim if succeeds {
     result.width == width and result.height * width.ceil_div(8) == bytes.size
   }
@@ -112,6 +113,8 @@ pub fn Bitmap.from_packed(width: Width, bytes: [u8]) -> Bitmap fails BitmapError
     }
   }
 
+  if width < 1 { fail BitmapError.too_narrow(width) }
+  if width > max_columns { fail BitmapError.too_wide(width) }
   row_size = width.ceil_div(8)
   if bytes.size % row_size != 0 { fail BitmapError.partial_row }
   rows = bytes.size / row_size

@@ -12,14 +12,17 @@ test "a picture with a stray character is refused" {
 test "the limits of the printer's counters are accepted, and one more is refused" {
   expect Bitmap.from_picture(["#".repeat(8000)]).has_dot(7999, 0)
   expect Bitmap.from_picture(["#".repeat(8001)]) fails :too_wide(8001)
+  expect Bitmap.from_packed(8000, List.filled(1000, u8(1))).has_dot(7999, 0)
   expect Bitmap.from_packed(1, List.filled(65_535, u8(0x80))).has_dot(0, 65_534)
   expect Bitmap.from_packed(1, List.filled(65_536, u8(0x80))) fails :too_long(65_536)
   expect Bitmap.from_picture(List.filled(65_536, "#"[..])) fails :too_long(65_536)
 }
 
 test "a packed picture whose header gives an impossible width is refused" {
-  header = each("8001", "0", "-8", "9223372036854775807")
-  expect Bitmap.from_packed(try header.to_int(), []) fails _
+  (wide, narrow) = (each(8001, Int.max_value()), each(0, -8))
+  expect Bitmap.from_packed(wide, []) fails error and error == :too_wide(wide)
+  expect Bitmap.from_packed(narrow, []) fails error and error == :too_narrow(narrow)
+  expect "{BitmapError.too_narrow(0)}" == "packed rows can't be 0 columns wide"
 }
 
 test "packed rows start with the highest bit, and their spare bits are ignored" {
