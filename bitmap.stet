@@ -65,6 +65,15 @@ pub fn Bitmap.blank(width: Width, height: Height) -> Bitmap {
 // Reads one text for each row, with '#' for a dot, and '.' or a space for none. Short rows are
 // blank on the right.
 pub fn Bitmap.from_picture(rows: [Str]) -> Bitmap fails BitmapError {
+  claim succeeds == (rows.size <= max_rows and every text in rows { is_row_of_dots(text) })
+
+  // A spare row or column could get a form refused as larger than the paper.
+  claim if succeeds {
+    result.height == rows.size
+      and (every text in rows { text.size <= result.width })
+      and (result.width == 0 or any text in rows { text.size == result.width })
+  }
+
   claim if succeeds {
     every column: Int {
       every row: Int { result.is_dot(column, row) == is_drawn(rows, column, row) }
@@ -94,6 +103,10 @@ pub fn Bitmap.from_picture(rows: [Str]) -> Bitmap fails BitmapError {
   bitmap
 }
 
+spec fn is_row_of_dots(text: Str) -> Bool {
+  text.size <= max_columns and every character in text.bytes { character is '#' | '.' | ' ' }
+}
+
 spec fn is_drawn(rows: [Str], column: Int, row: Int) -> Bool {
   rows.get(row) is some(text) and text.bytes.get(column) == '#'
 }
@@ -101,6 +114,11 @@ spec fn is_drawn(rows: [Str], column: Int, row: Int) -> Bool {
 // Reads rows of eight dots to a byte, as in the body of a PBM file. The highest bit is the leftmost
 // dot, each row starts a new byte, and the spare bits at the end of a row are ignored.
 pub fn Bitmap.from_packed(width: Int, bytes: [u8]) -> Bitmap fails BitmapError {
+  claim succeeds
+    == (1 <= width <= max_columns
+      and bytes.size % width.ceil_div(8) == 0
+      and bytes.size / width.ceil_div(8) <= max_rows)
+
   claim if succeeds {
     result.width == width and result.height * width.ceil_div(8) == bytes.size
   }
