@@ -1,12 +1,11 @@
 // Claims that can't stand on the functions that they're about.
 import ./dotmatrix { Bitmap, Driver, Form }
-import ./plan/link { Link }
+import ./plan/link { too_many_passes }
 
 // A panic would leave the clerk with no report. On Driver.print, this claim would also forbid a
 // provider to panic, as the simulator is meant to.
 pub fn printing_never_panics(edit driver: Driver, forms: [Form]) {
-  // The link's count of passes would take 2^63 of them to overflow.
-  claim never panics except [Link.send]
+  claim never panics except [too_many_passes]
 
   driver.print(forms)
 }

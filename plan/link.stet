@@ -33,7 +33,7 @@ pub fn Link.send(edit self, command: Command) fails Fault {
   claim @passes == old @passes + (if command is :pass(_) { 1 } else { 0 })
   claim if command is not :load and old @state.sheets.size > 0 { @is_on_same_sheet(old self) }
 
-  if command is :pass(_) { @passes += 1 }
+  if command is :pass(_) { @passes = @passes.checked_add(1) else too_many_passes() }
   fault: Fault = match Printer.run(command) {
     :done => {
       @state = proof_only(confirmed(@state, command, @profile))
@@ -47,6 +47,8 @@ pub fn Link.send(edit self, command: Command) fails Fault {
   @state = proof_only(unconfirmed(@state, command, @profile))
   fail fault
 }
+
+pub fn too_many_passes() -> never { panic("2^63 passes have been sent") }
 
 // The form that was loaded last.
 pub spec fn Link.sheet(self) -> Sheet { @state.sheets.last() else Sheet { passes: [] } }
