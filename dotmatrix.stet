@@ -10,6 +10,9 @@ import ./plan/model { Sheet, is_copy, is_unknown }
 import ./plan/planner { Head }
 import ./printer { Printer }
 
+// Every command goes through a link, whose claims cover heat, recovery and position.
+claim never uses Printer except [Link.send]
+
 pub type Bitmap = bitmap.Bitmap
 pub type Profile = printer.Profile
 pub type Fault = printer.Fault
@@ -62,8 +65,7 @@ pub fn Driver.new(profile: Profile = Profile {}) -> Driver {
 // Prints each form on fresh paper, in order, and stops at the first fault. Once that's put right,
 // call this again with `forms[stopped.completed..]`.
 pub fn Driver.print(edit self, forms: [Form]) fails TooLarge | Stopped uses Printer {
-  // Every command goes through the one link, whose claims cover heat, recovery and position.
-  claim never uses Printer except [Link.send]
+  // The driver keeps its one link, which has seen every command so far.
   claim never uses Link.new
   claim @link.profile == old @link.profile
 

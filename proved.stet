@@ -1,6 +1,7 @@
 // Claims that can't stand on the functions that they're about.
 import ./dotmatrix { Bitmap, Driver, Form }
 import ./plan/link { too_many_passes }
+import ./simulator  // So that the claim at the top of dotmatrix.stet covers it too.
 
 // A panic would leave the clerk with no report. On Driver.print, this claim would also forbid a
 // provider to panic, as the simulator is meant to.
