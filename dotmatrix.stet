@@ -5,7 +5,7 @@
 pub module
 
 import ./bitmap
-import ./plan/link { Link, counts_passes }
+import ./plan/link { Link, counts_passes, is_what_went_wrong }
 import ./plan/model { Sheet, is_copy, is_unknown }
 import ./plan/planner { Head }
 import ./printer { Printer }
@@ -87,6 +87,7 @@ pub fn Driver.print(edit self, forms: [Form]) fails TooLarge | Stopped uses Prin
   }
 
   claim (fails Stopped(_)) == any Printer.run(_) returned answer { answer is not :done }
+  claim if fails Stopped(stopped) { is_what_went_wrong(stopped.fault) }
 
   // The forms are struck in order, and one counts as complete just when that has succeeded.
   claim before Driver.strike(_, dots) {
@@ -189,6 +190,7 @@ fn Driver.strike(edit self, dots: Bitmap) fails Fault {
 
   claim counts_passes(old @link.passes, @link.passes)
   claim fails == any Printer.run(_) returned answer { answer is not :done }
+  claim if fails fault { is_what_went_wrong(fault) }
 
   // Only a fresh sheet is struck, and if all goes well it's a copy of the form.
   spec earlier = (old self).sheets()

@@ -23,6 +23,7 @@ pub fn Link.send(edit self, command: Command) fails Fault {
   claim Printer.run.calls.size == 1
   claim before Printer.run(sent) { sent == command }
   claim succeeds == Printer.run returned :done
+  claim if fails fault { is_what_went_wrong(fault) }
   claim @state
     == if succeeds {
       confirmed(old @state, command, @profile)
@@ -67,4 +68,13 @@ pub spec fn counts_passes(before: Int, after: Int) -> Bool {
 
 pub spec fn has_met_fault() -> Bool {
   any Printer.run(_) returned answer { answer is not :done }
+}
+
+// Any answer but :done was this kind of fault.
+pub spec fn is_what_went_wrong(fault: Fault) -> Bool {
+  every Printer.run(_) returned answer {
+    answer is :done
+      or ((fault is :paper_out) == (answer is :paper_out)
+        and (fault is :power_dip) == (answer is :power_dip))
+  }
 }

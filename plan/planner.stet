@@ -7,7 +7,7 @@ import ../printer {
 }
 import ./heat { allowance, most_firings }
 import ./lines { find_lines, row_after, write_firings }
-import ./link { Link, counts_passes, has_met_fault }
+import ./link { Link, counts_passes, has_met_fault, is_what_went_wrong }
 import ./model {
   Sheet, State, apart, hits, is_copy, is_in_order, is_unknown, lets_pins_recover, level_after,
   stays_cool, times_struck, unknown, wanted,
@@ -39,6 +39,7 @@ pub fn Head.print(edit self, dots: Bitmap, edit link: Link) fails Fault {
   claim link.is_on_same_sheet(old link)
   claim counts_passes(old link.passes, link.passes)
   claim fails == has_met_fault()
+  claim if fails fault { is_what_went_wrong(fault) }
 
   // Every dot is struck exactly once, in its place, and no other is.
   claim if succeeds { is_copy(link.sheet(), dots, link.profile.offset) }
@@ -75,6 +76,7 @@ fn Head.print_line(edit self, firings: [Firing], direction: Direction, edit link
   claim link.is_on_same_sheet(old link)
   claim counts_passes(old link.passes, link.passes)
   claim fails == has_met_fault()
+  claim if fails fault { is_what_went_wrong(fault) }
   claim if succeeds { has_struck(link, old link, firings, direction) }
 
   // A stretch ends at a gap that's worth skipping at any pace. If its pins call for a slower pace,
@@ -108,6 +110,7 @@ fn Head.print_run(edit self, firings: [Firing], direction: Direction, edit link:
   claim link.is_on_same_sheet(old link)
   claim counts_passes(old link.passes, link.passes)
   claim fails == has_met_fault()
+  claim if fails fault { is_what_went_wrong(fault) }
   claim if succeeds { has_struck(link, old link, firings, direction) }
 
   proof order_gives_spacing(firings, direction)
@@ -142,6 +145,7 @@ fn Head.print_pass(
   claim link.is_on_same_sheet(old link)
   claim counts_passes(old link.passes, link.passes)
   claim fails == has_met_fault()
+  claim if fails fault { is_what_went_wrong(fault) }
   claim if succeeds { 1 <= result <= firings.size }
   claim if succeeds { has_struck(link, old link, firings[..result], direction) }
 
