@@ -102,6 +102,9 @@ pub fn Driver.print(edit self, forms: [Form]) fails TooLarge | Stopped uses Prin
     stopped.completed == Driver.strike.calls.size - (if Driver.strike failed _ { 1 } else { 0 })
   }
 
+  // The last form is ejected, as loading the next would eject any other.
+  claim if succeeds and not forms.is_empty() { @link.state.row is none }
+
   // The report names the first form that isn't complete.
   claim if fails Stopped(stopped) {
     match stopped.reprint {
@@ -191,6 +194,11 @@ fn Driver.strike(edit self, dots: Bitmap) fails Fault {
   claim counts_passes(old @link.passes, @link.passes)
   claim fails == any Printer.run(_) returned answer { answer is not :done }
   claim if fails fault { is_what_went_wrong(fault) }
+
+  // Nothing follows the last pass, since a fault then would have a finished form asked for again.
+  claim if succeeds {
+    last Printer.run(sent) returned _ and sent is :pass(_) | :load
+  }
 
   // Only a fresh sheet is struck, and if all goes well it's a copy of the form.
   spec earlier = (old self).sheets()

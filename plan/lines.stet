@@ -12,10 +12,11 @@ pub type Column = Int where 0 <= it < max_columns
 // `last`.
 pub data Line { row: Height, first: Column, last: Column }
 
-// The line reaches every dot in its nine rows.
+// The line reaches every dot in its nine rows, and ends at one.
 pub spec fn spans(line: Line, dots: Bitmap) -> Bool {
   line.row < dots.height
     and line.first <= line.last < dots.width
+    and (any row in line.row..line.row + pin_count { dots.is_dot(line.last, row) })
     and every row in line.row..line.row + pin_count {
       every column in 0..dots.width {
         if dots.is_dot(column, row) { line.first <= column <= line.last }
@@ -141,7 +142,7 @@ pub simd fn write_firings(
   require out.size >= dots.width
   proved require spans(line, dots)
   claim never panics
-  claim result <= out.size and is_in_order(out[..result], direction)
+  claim 1 <= result <= out.size and is_in_order(out[..result], direction)
 
   // The firings strike each dot of the line once, and strike nothing else.
   claim strikes_up_to(dots.width, out[..result], dots, line.row, direction, offset)

@@ -78,3 +78,5 @@ pub spec fn is_what_went_wrong(fault: Fault) -> Bool {
         and (fault is :power_dip) == (answer is :power_dip))
   }
 }
+
+pub spec fn ends_with_pass() -> Bool { last Printer.run(sent) returned _ and sent is :pass(_) }

@@ -3,11 +3,11 @@ part proofs/planner
 
 import ../bitmap { Bitmap }
 import ../printer {
-  Direction, Fault, Firing, Heat, Micros, Pace, Pass, Position, Profile, pin_count,
+  Direction, Fault, Firing, Heat, Micros, Pace, Pass, Position, Printer, Profile, pin_count,
 }
 import ./heat { allowance, most_firings }
 import ./lines { find_lines, row_after, write_firings }
-import ./link { Link, counts_passes, has_met_fault, is_what_went_wrong }
+import ./link { Link, counts_passes, ends_with_pass, has_met_fault, is_what_went_wrong }
 import ./model {
   Sheet, State, apart, hits, is_copy, is_in_order, is_unknown, lets_pins_recover, level_after,
   stays_cool, times_struck, unknown, wanted,
@@ -43,6 +43,7 @@ pub fn Head.print(edit self, dots: Bitmap, edit link: Link) fails Fault {
 
   // Every dot is struck exactly once, in its place, and no other is.
   claim if succeeds { is_copy(link.sheet(), dots, link.profile.offset) }
+  claim if succeeds { ends_with_pass() or Printer.run never called }
 
   profile = link.profile
   lines = find_lines(dots)
@@ -52,6 +53,7 @@ pub fn Head.print(edit self, dots: Bitmap, edit link: Link) fails Fault {
     invariant @is_ready(link, row) and link.is_on_same_sheet(old link)
     invariant row <= row_after(lines, at)
       and is_struck_above(row_after(lines, at), link.sheet(), dots, profile.offset)
+    invariant ends_with_pass() or Printer.run never called
 
     spec before = link.sheet()
     prove is_struck_above(line.row, before, dots, profile.offset)
@@ -78,6 +80,7 @@ fn Head.print_line(edit self, firings: [Firing], direction: Direction, edit link
   claim fails == has_met_fault()
   claim if fails fault { is_what_went_wrong(fault) }
   claim if succeeds { has_struck(link, old link, firings, direction) }
+  claim if succeeds and firings.size > 0 { ends_with_pass() }
 
   // A stretch ends at a gap that's worth skipping at any pace. If its pins call for a slower pace,
   // then its narrower gaps may be worth skipping too.
@@ -86,6 +89,7 @@ fn Head.print_line(edit self, firings: [Firing], direction: Direction, edit link
     invariant @is_ready(link, row) and link.is_on_same_sheet(old link)
     invariant done <= stretch_end <= firings.size
     invariant has_struck(link, old link, firings[..done], direction)
+    invariant done == 0 or ends_with_pass()
     decreases firings.size - done
 
     if done == stretch_end {
@@ -112,6 +116,7 @@ fn Head.print_run(edit self, firings: [Firing], direction: Direction, edit link:
   claim fails == has_met_fault()
   claim if fails fault { is_what_went_wrong(fault) }
   claim if succeeds { has_struck(link, old link, firings, direction) }
+  claim if succeeds and firings.size > 0 { ends_with_pass() }
 
   proof order_gives_spacing(firings, direction)
   pace = safe_pace(firings, link.profile)
@@ -119,6 +124,7 @@ fn Head.print_run(edit self, firings: [Firing], direction: Direction, edit link:
   while done < firings.size {
     invariant @is_ready(link, row) and link.is_on_same_sheet(old link)
     invariant done <= firings.size and has_struck(link, old link, firings[..done], direction)
+    invariant done == 0 or ends_with_pass()
     decreases firings.size - done
 
     size = @print_pass(firings[done..], direction, pace, edit link)
@@ -146,7 +152,7 @@ fn Head.print_pass(
   claim counts_passes(old link.passes, link.passes)
   claim fails == has_met_fault()
   claim if fails fault { is_what_went_wrong(fault) }
-  claim if succeeds { 1 <= result <= firings.size }
+  claim if succeeds { 1 <= result <= firings.size and ends_with_pass() }
   claim if succeeds { has_struck(link, old link, firings[..result], direction) }
 
   start = firings[0].position
