@@ -184,6 +184,8 @@ spec fn has_copies(sheets: [Sheet], first: Int, forms: [Form], profile: Profile)
 
 // Loads a fresh form and strikes its dots.
 fn Driver.strike(edit self, dots: Bitmap) fails Fault {
+  proved require dots.width <= @link.profile.columns
+
   // No dot is struck until a fresh form is in, and no pass goes unnoted.
   claim before Printer.run(command) {
     if command is :pass(_) {

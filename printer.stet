@@ -13,8 +13,8 @@ pub const steps_per_column = 4
 // Bit 0 is the top pin, which strikes the row that the paper was fed to.
 pub type Pins = u16 where it < 1 << pin_count
 
-// The carriage's distance in steps to the right of home, which is over column 0. It can go a little
-// past both edges of the paper, so that an offset can be corrected there too.
+// The carriage's distance in steps to the right of home, which is over column 0. Its rail goes
+// `max_offset` steps past both edges of the paper, so that an offset can be corrected there too.
 pub type Position = i16
 
 pub type Offset = Int where -max_offset <= it <= max_offset

@@ -4,7 +4,7 @@ part proofs/lines
 import masks
 import ../bitmap { Bitmap, Height, max_columns }
 import ../printer { Direction, Firing, Offset, Position, pin_count, steps_per_column }
-import ./model { hits, is_in_order, landing, wanted }
+import ./model { are_on_rail, hits, is_in_order, landing, wanted }
 
 pub type Column = Int where 0 <= it < max_columns
 
@@ -143,6 +143,7 @@ pub simd fn write_firings(
   proved require spans(line, dots)
   claim never panics
   claim 1 <= result <= out.size and is_in_order(out[..result], direction)
+  claim are_on_rail(out[..result], dots.width)
 
   // The firings strike each dot of the line once, and strike nothing else.
   claim strikes_up_to(dots.width, out[..result], dots, line.row, direction, offset)

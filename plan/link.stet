@@ -16,7 +16,7 @@ pub fn Link.new(profile: Profile) -> Link {
 }
 
 pub fn Link.send(edit self, command: Command) fails Fault {
-  // No command overheats the head, fires a pin early or starts from the wrong place.
+  // No command overheats the head, fires a pin early, leaves the rail or starts in the wrong place.
   proved require allows(@state, command, @profile)
 
   // The printer gets just this command, and the state follows its answer.

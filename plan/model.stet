@@ -3,7 +3,7 @@
 // The claims are only as good as this file, so it's written from printer.stet, and calls nothing
 // in the planner.
 import ../bitmap { Bitmap }
-import ../printer { Command, Direction, Firing, Pass, Profile, steps_per_column }
+import ../printer { Command, Direction, Firing, Pass, Profile, max_offset, steps_per_column }
 
 // What follows from the commands so far. A real printer may take longer over them, so its head is
 // no hotter than `heat`, and all its pins are ready once `recovering` has passed.
@@ -39,9 +39,12 @@ pub spec fn is_unknown(state: State, profile: Profile) -> Bool {
 // The command can be sent to a printer in this state.
 pub spec fn allows(state: State, command: Command, profile: Profile) -> Bool {
   match command {
-    :home | :load | :rest(_) | :eject => true
+    :home => true
+    // The power may have dipped, and then the printer refuses all else until it's homed.
+    _ if state.position is none => false
+    :load | :rest(_) | :eject => true
     :feed(_) => state.row is not none
-    :move(_) => state.position is not none
+    :move(to) => is_on_rail(to, profile.columns)
     :pass(pass) => allows_pass(waited(state, profile.start_time), pass, profile)
   }
 }
@@ -52,10 +55,20 @@ pub spec fn allows_pass(state: State, pass: Pass, profile: Profile) -> Bool {
     and state.row is not none
     and state.position == Int(pass.firings[0].position)
     and is_in_order(pass.firings, pass.direction)
+    and are_on_rail(pass.firings, profile.columns)
     and pass.pace >= profile.fastest_pace
     and state.recovering == 0
     and lets_pins_recover(pass.firings, pass.pace, profile.recovery)
     and stays_cool(pass.firings, pass.pace, state.heat, profile)
+}
+
+// The carriage can go there in a printer whose paper has this many columns.
+pub spec fn is_on_rail(position: Int, columns: Int) -> Bool {
+  -max_offset <= position <= columns * steps_per_column + max_offset
+}
+
+pub spec fn are_on_rail(firings: [Firing], columns: Int) -> Bool {
+  every firing in firings { is_on_rail(firing.position, columns) }
 }
 
 // The state once the printer has confirmed a command.

@@ -9,8 +9,8 @@ import ./heat { allowance, most_firings }
 import ./lines { find_lines, row_after, write_firings }
 import ./link { Link, counts_passes, ends_with_pass, has_met_fault, is_what_went_wrong }
 import ./model {
-  Sheet, State, apart, hits, is_copy, is_in_order, is_unknown, lets_pins_recover, level_after,
-  stays_cool, times_struck, unknown, wanted,
+  Sheet, State, apart, are_on_rail, hits, is_copy, is_in_order, is_unknown, lets_pins_recover,
+  level_after, stays_cool, times_struck, unknown, wanted,
 }
 import ./pace { count_before_gap, order_gives_spacing, safe_pace }
 import ./route { choose_directions }
@@ -35,6 +35,7 @@ pub fn Head.homed(profile: Profile) -> Head {
 // firings from one buffer, so the memory that this takes doesn't grow with the number of dots.
 pub fn Head.print(edit self, dots: Bitmap, edit link: Link) fails Fault {
   proved require @is_ready(link, 0) and link.sheet().passes.is_empty()
+  proved require dots.width <= link.profile.columns
   claim if succeeds { @matches(link.state) } else { is_unknown(link.state, link.profile) }
   claim link.is_on_same_sheet(old link)
   claim counts_passes(old link.passes, link.passes)
@@ -74,6 +75,7 @@ fn Head.print_line(edit self, firings: [Firing], direction: Direction, edit link
     fails Fault {
   spec row = old link.state.row else 0
   proved require @is_ready(link, row) and is_in_order(firings, direction)
+  proved require are_on_rail(firings, link.profile.columns)
   claim if succeeds { @is_ready(link, row) } else { is_unknown(link.state, link.profile) }
   claim link.is_on_same_sheet(old link)
   claim counts_passes(old link.passes, link.passes)
@@ -110,6 +112,7 @@ fn Head.print_line(edit self, firings: [Firing], direction: Direction, edit link
 fn Head.print_run(edit self, firings: [Firing], direction: Direction, edit link: Link) fails Fault {
   spec row = old link.state.row else 0
   proved require @is_ready(link, row) and is_in_order(firings, direction)
+  proved require are_on_rail(firings, link.profile.columns)
   claim if succeeds { @is_ready(link, row) } else { is_unknown(link.state, link.profile) }
   claim link.is_on_same_sheet(old link)
   claim counts_passes(old link.passes, link.passes)
@@ -145,6 +148,7 @@ fn Head.print_pass(
   require not firings.is_empty()
   spec row = old link.state.row else 0
   proved require @is_ready(link, row) and is_in_order(firings, direction)
+  proved require are_on_rail(firings, link.profile.columns)
   proved require pace >= link.profile.fastest_pace
     and lets_pins_recover(firings, pace, link.profile.recovery)
   claim if succeeds { @is_ready(link, row) } else { is_unknown(link.state, link.profile) }

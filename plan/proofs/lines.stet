@@ -21,7 +21,7 @@ spec fn is_written(
   strikes_up_to(column, firings, dots, row, direction, offset)
     and is_in_order(firings, :rightward)
     and every firing in firings {
-      landing(firing, direction, offset) <= (column - 1) * steps_per_column
+      0 <= landing(firing, direction, offset) <= (column - 1) * steps_per_column
     }
 }
 
@@ -52,7 +52,7 @@ proof fn add_column(
   offset: Int,
 ) {
   require is_written(column, firings, dots, row, direction, offset)
-  require landing(next, direction, offset) == column * steps_per_column
+  require column >= 0 and landing(next, direction, offset) == column * steps_per_column
   require every pin in 0..pin_count { has_bit(next.pins, pin) == dots.is_dot(column, row + pin) }
   claim is_written(column + 1, firings + [next], dots, row, direction, offset)
 }
