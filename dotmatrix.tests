@@ -229,3 +229,33 @@ test "the same commands are sent, however a batch is divided among calls" (
 
   expect commands_for(calls, figures.profile()) == commands_for([batch], figures.profile())
 }
+
+// The least travel that prints the dots, by trying both directions for each nine rows from a dot
+// down.
+fn least_travel(dots: [(Int, Int)], from: Int, offset: Int) -> Int {
+  top = dots.map(dot => dot.1).min() else return 0
+  steps = dots.filter(dot => dot.1 < top + 9).map(dot => 4 * dot.0).sorted()
+  below = dots.filter(dot => dot.1 >= top + 9)
+  (left, right) = (steps[0], steps[steps.size - 1])
+  rightward = (from - left).abs() + least_travel(below, right, offset)
+  leftward = (from - (right - offset)).abs() + least_travel(below, left - offset, offset)
+  right - left + min(rightward, leftward)
+}
+
+test "the carriage really goes the least way, from wherever the last form left it" (
+  sketch: Sketch,
+  column: u8,
+  figures: Figures,
+) {
+  // A lone dot is struck rightward from home, unless the offset brings it nearer.
+  profile = figures.profile()
+  var dot = Bitmap.blank(sketch_columns, 1)
+  dot.set(column % sketch_columns, 0)
+  step = 4 * (Int(column) % sketch_columns)
+  from = if (step - profile.offset).abs() < step { step - profile.offset } else { step }
+
+  var driver = Driver.new(profile), simulator = Simulator.new(profile)
+  forms = [Form { name: "Dot", dots: dot }, Form { name: "Sketch", dots: sketch.bitmap() }]
+  expect outcome(edit driver, edit simulator, forms) is none
+  expect simulator.travel == from.abs() + least_travel(sketch.dots().keys(), from, profile.offset)
+}

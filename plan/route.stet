@@ -1,6 +1,6 @@
 // Chooses the direction of each line.
 import ../bitmap { max_rows }
-import ../printer { Direction, Offset, Position }
+import ../printer { Direction, Offset, Position, steps_per_column }
 import ./lines { Line, firing_position }
 
 // The least travel between lines that finishes a form, for each way of printing the line at hand.
@@ -50,11 +50,18 @@ fn best_way(from: Position, line: Line, remaining: Remaining, offset: Offset) ->
   if rightward <= leftward { (:rightward, rightward) } else { (:leftward, leftward) }
 }
 
+// The claims about travel use `start` and `end` too, so each says for itself what it gives.
 fn start(line: Line, direction: Direction, offset: Offset) -> Position {
+  claim if direction is :rightward { result == line.first * steps_per_column }
+  claim if direction is :leftward { result + offset == line.last * steps_per_column }
+
   firing_position(if direction is :rightward { line.first } else { line.last }, direction, offset)
 }
 
 fn end(line: Line, direction: Direction, offset: Offset) -> Position {
+  claim if direction is :rightward { result == line.last * steps_per_column }
+  claim if direction is :leftward { result + offset == line.first * steps_per_column }
+
   firing_position(if direction is :rightward { line.last } else { line.first }, direction, offset)
 }
 
