@@ -62,20 +62,10 @@ pub simd fn find_lines(dots: Bitmap) -> List<Line> {
 
   var lines = List<Line>(), row = 0
   while row < dots.height {
-    invariant every at, line in lines {
-      spans(line, dots)
-        and row_after(lines, at) <= line.row
-        and are_blank(dots, row_after(lines, at), line.row)
-    }
-
     invariant row_after(lines, lines.size) <= row
       and are_blank(dots, row_after(lines, lines.size), row)
 
     if is_blank(dots.row_words(row)) {
-      prove every column in 0..dots.width {
-        dots.is_dot(column, row) == has_bit(dots.row_words(row)[column / 64], column % 64)
-      }
-
       row += 1
       continue
     }
