@@ -30,7 +30,7 @@ TooLarge is Shown {
 // A fault ended a batch. Its first `completed` forms are whole, and the rest still need printing.
 pub data Stopped { fault: Fault, completed: Size, reprint: Reprint }
 
-// The name of the first form that still needs printing, and what became of it.
+// The name of the first form that still needs printing, and what became of it in this call.
 pub type Reprint =
   | spoiled(Text)    // A copy may have some or all of its dots, and has to be voided.
   | unstarted(Text)  // No dot of it was struck.

@@ -132,6 +132,15 @@ test "a form that sticks on its way out isn't asked for again" {
   expect "{stopped}" == "the printer didn't answer, but every form is complete"
 }
 
+test "a spoiled copy is reported once, and not again by a retry that gets nowhere" {
+  var driver = Driver.new(small), simulator = Simulator.new(small)
+  simulator.fail_after(6, :power_dip)
+  expect outcome(edit driver, edit simulator, two_receipts())?.reprint == :spoiled("Receipt 1")
+  simulator.fail_after(0, :power_dip)
+  expect outcome(edit driver, edit simulator, two_receipts())?.reprint == :unstarted("Receipt 1")
+  expect simulator.sheets.map(struck_dots) == [Set.of([(0, 0)])]
+}
+
 test "a late or canceled answer stops the batch" with Printer = Simulator.new(small) {
   var driver = Driver.new(small)
   Printer.run.answer_next(each(:timed_out, :canceled, :malformed))
