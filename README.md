@@ -48,7 +48,7 @@ the paper ran out: void the spoiled copy of Receipt 2, and print again from that
 | For | Use |
 |-|-|
 | A form's dots | `Bitmap.from_picture(rows)`, `Bitmap.from_packed(width, bytes)`, or `Bitmap.blank(width, height)` and `set(column, row)`. The printer's counters reach 8,000 columns and 65,535 rows. |
-| Another paper size, offset, speed or heat limit | `Driver.new(Profile { columns: 480, offset: -2 })`. printer.stet explains each figure. |
+| Another paper size, offset, speed or heat limit | `Driver.new(Profile { columns: 480, offset: -2 })`. printer.stet explains each figure. `resume_heat` has to be nine strikes or more below `heat_limit`, so lower the two together. |
 | A real printer | Provide the `Printer` port. Its one operation carries out a `Command`, and answers when it's over. printer.stet lists the seven commands. |
 | A preview or a test | `Simulator`, which keeps each sheet, can be told when to fail, and panics if a rule of the printer is broken. |
 
@@ -71,10 +71,13 @@ These hold for any forms, any profile, a fault at any command, and any number of
 - **Heat.** No firing takes the head over its limit. This and recovery hold within a pass, and from
   one pass, form or call to the next, and after a fault.
 - **Faults.** Nothing is sent after a fault, and every fault is reported. Forms are printed in order,
-  and one counts as complete just when the printer has confirmed each command before its eject. The
-  report names the first that isn't, and calls it spoiled just if one of its passes was sent.
+  and one counts as complete just when the printer has confirmed its last pass, or its load if it
+  has none. The report gives the kind of fault, names the first form that isn't complete, and calls
+  it spoiled just if that call sent one of its passes.
+- **Carriage.** It's homed before any other command, at the start and after a fault, and it stays on
+  its rail.
 - **Fresh paper.** No pass is sent until the printer has confirmed a fresh form, and a sheet from an
-  earlier call is never struck again.
+  earlier call is never struck again. A batch that ends without a fault ejects its last form.
 - **Size.** A batch is refused just when a form is larger than the paper. Then nothing is sent, and
   the refusal names the first such form.
 - **No panics.** `Driver.print` doesn't panic, unless your `Printer` does, or it has sent 2^63
@@ -82,7 +85,8 @@ These hold for any forms, any profile, a fault at any command, and any number of
 
 Two more are about the parts.
 - **Bitmaps.** A bitmap that `blank`, `set`, `from_picture` or `from_packed` gives you has just the
-  dots that you asked for, and `has_dot` reports them.
+  dots that you asked for, and `has_dot` reports them. The two readers never panic, give a bitmap
+  of the picture's own size, and refuse just what's malformed or beyond the printer's counters.
 - **Travel.** Given a form's lines and the carriage's position, no other directions for those lines
   give less travel.
 
@@ -96,13 +100,15 @@ with them. So a reviewer should read that file. It assumes that:
 No real printer has been tried.
 
 ## What's only tested
-- The carriage stays on its rail, and each complete form is ejected.
-- A report gives the right kind of fault, and its message is worded right.
-- The work is done without waste. Blank space is skipped, a pace is the fastest that's safe, a rest
-  is no longer than it must be, and the directions are chosen for the form's true margins and the
-  carriage's true position.
-- Which pictures and packed rows are refused, and what `Bitmap.picture` draws.
-- The simulator, whose tests break each of its rules in turn.
+- Each form is ejected before the next is loaded, and no pass is blank.
+- The wording of a report.
+- The economy of the work. Blank rows and margins are skipped, and so is a gap when that saves time.
+  Dots with no such gap between them go at the fastest pace that's safe for them all. A rest for
+  heat is no longer than it must be. The directions are chosen for the form's true margins and the
+  carriage's true position. Nothing says that a form takes the least time that it could.
+- The reason that's given for refusing a picture, and what `Bitmap.picture` draws.
+- The simulator, whose tests break each of its rules in turn, and that it agrees with the model.
+  That's only tried on the commands that the driver sends.
 
 The tests compare the fast code with plain versions, and print generated forms on generated printers
 in the simulator, which checks every strike's place, time and heat, and shares no code with the

@@ -13,6 +13,8 @@ pub type Simulator {
 
   // Every form that has been loaded, with the dots that were struck on it.
   pub readonly sheets: List<Bitmap> = [],
+
+  // These leave out homing, loading and ejecting, for which a profile has no figures.
   pub readonly passes: Int = 0,
   pub readonly travel: Int = 0,   // Steps of the carriage, printing or not.
   pub readonly rested: Int = 0,   // Microseconds.
