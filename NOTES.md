@@ -1,15 +1,9 @@
 # Notes
 
 ## Open questions
-- **Is heat per pin, or for the whole head?** The spec speaks of one estimate and one limit, so
-  the nine pins share one figure, as they would share a heat sink. With the default figures, one pin
-  that rules a line never warms the head. If a pin can overheat by itself, each needs a figure.
-- **What if the power dip also stops the computer?** The package keeps no files, so it can't say
-  afterward which form it was on. A caller that has to survive that prints one form in each call,
-  and saves its name first. A new driver is safe to use at once, whatever the old one was doing.
-- **Should a report repeat an earlier one's spoiled copy?** Each covers just its own call, so that a
-  copy is voided once. If a retry fails before its first pass, it says "nothing is spoiled", though
-  the earlier copy may still be in the printer. So a caller has to show the clerk every report.
+- **How should a damaged queue be put right?** It's refused whole, even if just one form's dots are
+  harmed, and there's no repair. So the clerk has to set the folder aside, and work out from the
+  paper which forms to add to a new queue. A call that only lists a damaged queue would help there.
 
 ## Rules that must always hold
 1. Every dot that I ask for on a completed form is struck exactly once, and no other dot is.
@@ -19,10 +13,15 @@
 5. When the paper runs out or the power dips, I'm told which form to print again. An unfinished
    form is never called complete, and a finished one is never asked for twice.
 6. A form that's printed again starts on fresh paper, and never on top of the spoiled copy.
+7. Whatever stops and faults occur, a form in the queue never has two unvoided copies with dots on
+   them, and one that was listed as complete is never printed again.
+8. A form that was added to the queue is never lost, and is listed as complete only if every dot of
+   it was struck exactly once on one sheet.
 
 ## Other rules
-- The head sheds heat at a steady rate. Time between calls, and time spent loading, ejecting and
-  homing, isn't counted as cooling, so the estimate errs on the hot side.
+- Heat is one figure for the whole head, which sheds it at a steady rate. Time between calls, and
+  time spent loading, ejecting and homing, isn't counted as cooling, so the estimate errs on the hot
+  side.
 - A new driver, or one that has met a fault, homes the carriage and assumes that the head is at its
   limit and that every pin has just fired.
 - A pass is delayed if the head needn't cool below the profile's `resume_heat` to let it through.
@@ -38,3 +37,26 @@
 - A late, canceled or garbled answer stops the batch as a power dip does, as the fault `no_answer`.
 - A form with no dots still uses a sheet. A form is too large if its bitmap is, even where the part
   that overhangs is blank. If several are, the refusal names the first.
+- A report covers only its own call. It's the queue that remembers a spoiled copy.
+
+### The queue
+A stop is the computer halting at any moment, with no warning.
+- A queue has a folder to itself. The first opening makes it, or takes over an empty one. Anything
+  else at that place is refused and left as it is, and so is a damaged queue.
+- While a queue is open, a second opening is refused, from any program. A stop never leaves it locked.
+- A batch is added whole or not at all. It's refused for its first form that's too large, or else
+  for its first whose name is exactly that of one in the queue, or of an earlier one in the batch.
+- Printing the waiting forms is like printing them directly, so a refusal's position and a report's
+  count are among those forms. They're measured again, against the driver's own paper.
+- A form is saved as spoiled once its load is confirmed, and as complete after its last pass is
+  confirmed and before it's ejected. So a stop between the load and the first pass spoils it. A fault
+  there doesn't, since the driver knows that it sent no pass. A form with no dots is never spoiled.
+- While a form is spoiled, printing is refused, even if another is too large. Forms can still be
+  added, and others removed.
+- Only a spoiled form can be marked voided. That adds one to its count, and it waits in its old place.
+- Only a waiting or complete form can be removed. That frees its name, and forgets its count.
+- A change that's reported as made survives a stop, and one that's cut short is made in full or not
+  at all. If saving fails, or a form's dots can't be read back, nothing more goes to the printer, and
+  the queue closes itself. It then refuses every call, even for its list, and can be opened at once.
+- Saving a form's progress takes no longer when more forms are waiting.
+- A form's dots are deleted when it's complete or removed, or after a stop, at the next opening.
