@@ -138,7 +138,7 @@ pub fn Driver.print(edit self, forms: [Form]) fails TooLarge | Stopped uses Prin
   }
 
   for at, form in forms {
-    if form.dots.width > @link.profile.columns or form.dots.height > @link.profile.rows {
+    if not @link.profile.takes(form.dots.width, form.dots.height) {
       fail TooLarge { at, name: form.name }
     }
   }
@@ -155,8 +155,7 @@ pub fn Driver.print(edit self, forms: [Form]) fails TooLarge | Stopped uses Prin
     }
 
     // The form is whole even if it then sticks, and a second copy would be a duplicate receipt.
-    @link.send(:eject) catch fault {
-      @head = none
+    @eject() catch fault {
       reprint: Reprint = if forms.get(at + 1) is some(next) {
         :unstarted(next.name)
       } else {
@@ -211,13 +210,39 @@ fn Driver.strike(edit self, dots: Bitmap) fails Fault {
     @sheets().size > earlier.size and is_copy(@link.sheet(), dots, @link.profile.offset)
   }
 
-  // The head is only put back if all goes well, since a fault leaves its position and heat unknown.
+  @load()
+  @fill(dots)
+}
+
+// The three steps of printing a form are `load`, `fill` and `eject`. The head is only put back if a
+// step goes well, since a fault leaves its position and heat unknown.
+internal fn Driver.load(edit self) fails Fault {
   var head = @head.take() else {
     @link.send(:home)
     Head.homed(@link.profile)
   }
 
   @link.send(:load)
+  @head = head
+}
+
+// Strikes the dots on the form that has just been loaded.
+internal fn Driver.fill(edit self, dots: Bitmap) fails Fault {
+  proved require @has_fresh_form() and dots.width <= @link.profile.columns
+
+  var head = @head.take() else panic("no form has been loaded")
   head.print(dots, edit @link)
   @head = head
+}
+
+internal fn Driver.eject(edit self) fails Fault {
+  proved require @head is not none
+
+  head = @head.take()
+  @link.send(:eject)
+  @head = head
+}
+
+spec fn Driver.has_fresh_form(self) -> Bool {
+  @head is some(head) and head.is_ready(@link, 0) and @link.sheet().passes.is_empty()
 }

@@ -53,6 +53,11 @@ pub data Profile {
   resume_heat: Heat = 750_000,
 } where resume_heat + pin_count * strike_heat <= heat_limit
 
+// A form of this size fits on the paper.
+internal fn Profile.takes(self, width: Width, height: Height) -> Bool {
+  width <= @columns and height <= @rows
+}
+
 pub type Direction = rightward | leftward
 
 pub data Firing { position: Position, pins: Pins }
