@@ -1,0 +1,168 @@
+// Keeps a queue in a folder, so that a change is made whole or not at all, and damage is noticed.
+//
+//     dotmatrix.lock       An empty file, which is locked while the queue is open.
+//     dotmatrix.progress   How far the printing has got, and which list is current.
+//     N.list               The forms, in order.
+//     N.dots               The dots of one form that isn't complete.
+//
+// A numbered file never changes, and counts for nothing until the progress file leads to it. That
+// file is small, and is replaced by a rename, which is the moment when any change takes effect. So
+// no file that's in use is ever half written, and a wrong checksum can only mean damage.
+import bytes { Bytes }
+import crc
+import grants { Writable }
+import io
+import system { Disk }
+import ./contents { Entry, Progress, SavedFile }
+
+const lock_name = "dotmatrix.lock"
+const progress_name = "dotmatrix.progress"
+const draft_name = "dotmatrix.draft"
+
+pub type QueueError =
+  | in_use
+  | not_a_queue
+  | damaged(Text)  // The name of the file that's missing or wrong.
+  | unreadable(io.Error)
+  | not_saved(io.Error)
+  | closed  // An earlier call failed with one of the three above.
+
+QueueError is Shown {
+  fn text(self) -> Text {
+    match self {
+      :in_use => "the queue is already open"
+      :not_a_queue => "there's something else in the queue's place"
+      :damaged(name) => "the queue is damaged: {name} is missing or has been changed"
+      :unreadable(cause) => "the queue couldn't be read: {cause}"
+      :not_saved(cause) => "the queue couldn't be saved, and has to be opened again: {cause}"
+      :closed => "the queue has to be opened again"
+    }
+  }
+}
+
+// What the progress file holds, after its checksum.
+data Root is Bytes { list: SavedFile, progress: Progress }
+
+data Entries is Bytes { entries: List<Entry> }
+
+// The entries and the progress are only changed here once they have been saved.
+pub unique type Folder {
+  pub readonly entries: List<Entry>,
+  pub readonly progress: Progress,
+  place: Writable,
+  list: SavedFile,
+  lock: io.File?,
+}
+
+pub fn Folder.open(take place: Writable) -> Folder fails QueueError {
+  lock = lock_folder(edit place)
+  names = list_names(place)
+  if not names.has(progress_name) { create(place, names) }
+
+  root = read_root(place)
+  name = list_name(root.list)
+  saved = bytes.try_decode<Entries>(read_checked(place, name, root.list.checksum))
+    else fail QueueError.damaged(name)
+  if not root.progress.is_within(saved.entries.size) { fail QueueError.damaged(progress_name) }
+
+  // The last program may have ended between a rename and its sync. What it left mustn't be listed
+  // while a stop could still undo it.
+  saving(() => place.sync_parent(progress_name))
+  Folder { entries: saved.entries, progress: root.progress, place, list: root.list, lock }
+}
+
+pub fn Folder.check_open(self) fails QueueError {
+  if @lock is none { fail QueueError.closed }
+}
+
+// The system drops the lock when its file is closed, however the program ends.
+fn lock_folder(edit place: Writable) -> io.File fails QueueError {
+  if reading(() => place.readable.stat(".")) is some(found) {
+    if found.kind is not :folder { fail QueueError.not_a_queue }
+    names = list_names(place)
+    if not names.is_empty() and not names.has(lock_name) {
+      fail if names.has(progress_name) { QueueError.damaged(lock_name) } else { :not_a_queue }
+    }
+  }
+
+  saving(() => place.make_folders("."))
+  lock = saving(() => place.open(lock_name, :open_or_create, none))
+  match Disk.lock(lock.handle, 0, 1, :exclusive) {
+    :done => lock
+    :failed(:busy) => fail QueueError.in_use
+    :failed(reason) => fail QueueError.unreadable(lock.error(reason))
+  }
+}
+
+// Makes an empty queue, in a folder that has these files and no progress file.
+fn create(place: Writable, names: [Text]) fails QueueError {
+  encoded = bytes.encode(Entries { entries: [] })
+  list = SavedFile { number: 0, checksum: checksum(encoded) }
+
+  // An opening that was cut short leaves at most these. Any other file is from a queue in use.
+  leftovers = names.filter(name => name != lock_name)
+  if leftovers.any(name => name != list_name(list) and name != draft_name) {
+    fail QueueError.damaged(progress_name)
+  }
+
+  saving(() => {
+    for name in leftovers { place.remove(name) }
+    place.sync_parent(lock_name)
+    write_new(place, list_name(list), encoded)
+    place.sync_parent(list_name(list))
+    replace_root(place, Root { list, progress: Progress {} })
+  })
+}
+
+fn list_name(file: SavedFile) -> Text { "{file.number}.list" }
+
+fn checksum(contents: [u8]) -> u64 { crc.crc64(0, contents) }
+
+fn read_root(place: Writable) -> Root fails QueueError {
+  contents = read_file(place, progress_name)
+  if contents.le64(0) is some(sum) and sum == checksum(contents[8..]) {
+    if bytes.try_decode<Root>(contents[8..]) is some(root) { return root }
+  }
+
+  fail QueueError.damaged(progress_name)
+}
+
+fn replace_root(place: Writable, root: Root) fails io.Error {
+  encoded = bytes.encode(root)
+  write_new(place, draft_name, concat([checksum(encoded).le_bytes(), encoded]))
+  place.rename(draft_name, progress_name)
+}
+
+fn read_checked(place: Writable, name: Str, expected: u64) -> List<u8> fails QueueError {
+  contents = read_file(place, name)
+  if checksum(contents) != expected { fail QueueError.damaged(name) }
+  contents
+}
+
+fn read_file(place: Writable, name: Str) -> List<u8> fails QueueError {
+  place.readable.read(name) catch cause {
+    if cause.reason is :missing | :is_folder { fail QueueError.damaged(name) }
+    fail QueueError.unreadable(cause)
+  }
+}
+
+fn list_names(place: Writable) -> List<Text> fails QueueError {
+  reading(() => place.readable.list_names("."))
+}
+
+// The file's contents are durable when this returns, but not yet its name. `Writable.save` would
+// sync the folder for each form, and a stop could leave its dots under a hidden name.
+fn write_new(place: Writable, name: Str, contents: [u8]) fails io.Error {
+  place.with_open(name, durable: false, file => {
+    file.write_at(0, contents)
+    file.sync()
+  })
+}
+
+fn reading<T: Owned>(work: fn() -> T fails io.Error) -> T fails QueueError {
+  work() catch cause { fail QueueError.unreadable(cause) }
+}
+
+fn saving<T: Owned>(work: fn() -> T fails io.Error) -> T fails QueueError {
+  work() catch cause { fail QueueError.not_saved(cause) }
+}
