@@ -2,6 +2,8 @@
 
 pub module
 
+import bytes as encoding { Bytes }
+
 // The printer counts its carriage's position in 16 signed bits, at four steps to a column, and its
 // paper's in 16 unsigned bits.
 pub const max_columns = 8000
@@ -52,6 +54,7 @@ pub spec fn Bitmap.is_dot(self, column: Int, row: Int) -> Bool {
 }
 
 pub Bitmap is Equal
+Bitmap is Bytes
 
 pub fn Bitmap.blank(width: Width, height: Height) -> Bitmap {
   claim result.width == width and result.height == height
@@ -238,6 +241,11 @@ pub fn Bitmap.picture(self) -> List<Text> {
     text
   })
 }
+
+// The bytes that a queue saves.
+internal fn Bitmap.encode(self) -> List<u8> { encoding.encode(self) }
+
+internal fn Bitmap.decode(saved: [u8]) -> Bitmap? { encoding.try_decode<Bitmap>(saved) }
 
 internal fn Bitmap.words_per_row(self) -> Size { @width.ceil_div(64) }
 

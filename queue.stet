@@ -6,8 +6,9 @@
 pub module
 
 import grants { Writable }
+import ./dotmatrix { Form, TooLarge }
 import ./printer { Profile }
-import ./spool/contents
+import ./spool/contents { Entry }
 import ./spool/folder { Folder }
 
 pub type Status = contents.Status
@@ -15,6 +16,17 @@ pub type QueueError = folder.QueueError
 
 // A form in the queue, and how many of its copies have been marked as voided.
 pub data QueuedForm { name: Text, voided: Size, status: Status }
+
+// Why a call changed nothing, with the name of the form. The queue is still open.
+pub type Refused = duplicate(Text)
+
+Refused is Shown {
+  fn text(self) -> Text {
+    match self {
+      :duplicate(name) => "there's already a form called {name}, so nothing was added"
+    }
+  }
+}
 
 // No other opening is accepted until this one is closed or dropped, or its program ends.
 pub unique type Queue { folder: Folder, profile: Profile }
@@ -35,4 +47,30 @@ pub fn Queue.list(self) -> List<QueuedForm> fails QueueError {
     entry = @folder.entries[at]
     QueuedForm { name: entry.name, voided: entry.voided, status: @folder.progress.status_of(at) }
   })
+}
+
+// Adds the whole batch with its dots, or none of it. A name can't be used twice, so it's safe to
+// repeat an add that may have been made.
+pub fn Queue.add(edit self, forms: [Form]) fails TooLarge | Refused | QueueError uses files {
+  @folder.check_open()
+  for at, form in forms {
+    if not @profile.takes(form.dots.width, form.dots.height) {
+      fail TooLarge { at, name: form.name }
+    }
+  }
+
+  var names = Set.of(@folder.entries.map(entry => entry.name))
+  for form in forms {
+    if names.has(form.name) { fail Refused.duplicate(form.name) }
+    names.add(form.name)
+  }
+
+  var entries = copy @folder.entries
+  for form in forms {
+    (width, height) = (form.dots.width, form.dots.height)
+    dots = @folder.write_dots(form.dots)
+    entries.push(Entry { name: form.name, voided: 0, width, height, dots })
+  }
+
+  @folder.save_list(entries, @folder.progress)
 }

@@ -13,6 +13,7 @@ import crc
 import grants { Writable }
 import io
 import system { Disk }
+import ../bitmap { Bitmap }
 import ./contents { Entry, Progress, SavedFile }
 
 const lock_name = "dotmatrix.lock"
@@ -45,12 +46,14 @@ data Root is Bytes { list: SavedFile, progress: Progress }
 
 data Entries is Bytes { entries: List<Entry> }
 
-// The entries and the progress are only changed here once they have been saved.
+// The entries and the progress are only changed here once they have been saved. Each method takes
+// the lock out, and only puts it back if all goes well, so any failure closes the queue.
 pub unique type Folder {
   pub readonly entries: List<Entry>,
   pub readonly progress: Progress,
   place: Writable,
   list: SavedFile,
+  last_number: Size,
   lock: io.File?,
 }
 
@@ -65,14 +68,65 @@ pub fn Folder.open(take place: Writable) -> Folder fails QueueError {
     else fail QueueError.damaged(name)
   if not root.progress.is_within(saved.entries.size) { fail QueueError.damaged(progress_name) }
 
+  unfinished = saved.entries[root.progress.completed..]
+  for entry in unfinished {
+    _ = read_checked(place, dots_name(entry.dots), entry.dots.checksum)
+  }
+
   // The last program may have ended between a rename and its sync. What it left mustn't be listed
   // while a stop could still undo it.
   saving(() => place.sync_parent(progress_name))
-  Folder { entries: saved.entries, progress: root.progress, place, list: root.list, lock }
+
+  // A stop can leave the files of a change that wasn't made, or those that a change had finished
+  // with.
+  var in_use = Set.of(unfinished.map(entry => dots_name(entry.dots)))
+  in_use.add(name)
+  for found in list_names(place) {
+    if is_ours(found) and not in_use.has(found) { saving(() => place.remove(found)) }
+  }
+
+  Folder {
+    entries: saved.entries,
+    progress: root.progress,
+    place,
+    list: root.list,
+    last_number: root.list.number,  // A list is written after all the dots that it names.
+    lock,
+  }
 }
 
 pub fn Folder.check_open(self) fails QueueError {
   if @lock is none { fail QueueError.closed }
+}
+
+// The file is no part of the queue until it's in a list that has been saved.
+pub fn Folder.write_dots(edit self, dots: Bitmap) -> SavedFile fails QueueError {
+  lock = @lock.take() else fail QueueError.closed
+  encoded = dots.encode()
+  file = @next_file(encoded)
+  saving(() => write_new(@place, dots_name(file), encoded))
+  @lock = lock
+  file
+}
+
+// Replaces the entries and the progress together.
+pub fn Folder.save_list(edit self, take entries: List<Entry>, progress: Progress) fails QueueError {
+  lock = @lock.take() else fail QueueError.closed
+  saved = Entries { entries }
+  encoded = bytes.encode(saved)
+  list = @next_file(encoded)
+  saving(() => {
+    commit_list(@place, encoded, Root { list, progress })
+    @place.remove(list_name(@list))
+  })
+
+  (@entries, @progress, @list) = (saved.entries, progress, list)
+  @lock = lock
+}
+
+fn Folder.next_file(edit self, contents: [u8]) -> SavedFile {
+  @last_number += 1
+  SavedFile { number: @last_number, checksum: checksum(contents) }
 }
 
 // The system drops the lock when its file is closed, however the program ends.
@@ -108,13 +162,27 @@ fn create(place: Writable, names: [Text]) fails QueueError {
   saving(() => {
     for name in leftovers { place.remove(name) }
     place.sync_parent(lock_name)
-    write_new(place, list_name(list), encoded)
-    place.sync_parent(list_name(list))
-    replace_root(place, Root { list, progress: Progress {} })
+    commit_list(place, encoded, Root { list, progress: Progress {} })
   })
 }
 
+fn commit_list(place: Writable, encoded: [u8], root: Root) fails io.Error {
+  write_new(place, list_name(root.list), encoded)
+
+  // The names of the list and of any new dots have to last before anything leads to them.
+  place.sync_parent(list_name(root.list))
+  replace_root(place, root)
+}
+
 fn list_name(file: SavedFile) -> Text { "{file.number}.list" }
+
+fn dots_name(file: SavedFile) -> Text { "{file.number}.dots" }
+
+// Other files are left alone, such as those that a file manager puts in a folder.
+fn is_ours(name: Str) -> Bool {
+  (number, kind) = name.cut('.')
+  name == draft_name or number.to_u64() is not none and kind is some("list" | "dots")
+}
 
 fn checksum(contents: [u8]) -> u64 { crc.crc64(0, contents) }
 
