@@ -242,6 +242,8 @@ pub fn Bitmap.picture(self) -> List<Text> {
   })
 }
 
+internal fn Bitmap.is_blank(self) -> Bool { @words.all(word => word == 0) }
+
 // The bytes that a queue saves.
 internal fn Bitmap.encode(self) -> List<u8> { encoding.encode(self) }
 

@@ -167,6 +167,11 @@ pub fn Driver.print(edit self, forms: [Form]) fails TooLarge | Stopped uses Prin
   }
 }
 
+internal fn Driver.profile(self) -> Profile { @link.profile }
+
+// How many passes have been sent, whether or not they were confirmed.
+internal fn Driver.passes(self) -> Int { @link.passes }
+
 // Every form that the driver has loaded, with the passes that it sent for it.
 spec fn Driver.sheets(self) -> [Sheet] { @link.state.sheets }
 

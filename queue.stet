@@ -6,9 +6,9 @@
 pub module
 
 import grants { Writable }
-import ./dotmatrix { Form, TooLarge }
-import ./printer { Profile }
-import ./spool/contents { Entry }
+import ./dotmatrix { Driver, Form, Reprint, Stopped, TooLarge }
+import ./printer { Fault, Profile }
+import ./spool/contents { Entry, Progress }
 import ./spool/folder { Folder }
 
 pub type Status = contents.Status
@@ -18,12 +18,15 @@ pub type QueueError = folder.QueueError
 pub data QueuedForm { name: Text, voided: Size, status: Status }
 
 // Why a call changed nothing, with the name of the form. The queue is still open.
-pub type Refused = duplicate(Text)
+pub type Refused = duplicate(Text) | spoiled(Text) | not_spoiled(Text) | unknown(Text)
 
 Refused is Shown {
   fn text(self) -> Text {
     match self {
       :duplicate(name) => "there's already a form called {name}, so nothing was added"
+      :spoiled(name) => "{name} has a spoiled copy, which has to be voided first"
+      :not_spoiled(name) => "{name} has no spoiled copy to void"
+      :unknown(name) => "there's no form called {name} in the queue"
     }
   }
 }
@@ -73,4 +76,66 @@ pub fn Queue.add(edit self, forms: [Form]) fails TooLarge | Refused | QueueError
   }
 
   @folder.save_list(entries, @folder.progress)
+}
+
+// Prints the waiting forms in order, as `Driver.print` would, and saves each one's progress. A
+// position or a count in a failure is among the forms that were waiting.
+pub fn Queue.print(edit self, edit driver: Driver) fails TooLarge | Stopped | Refused | QueueError
+    uses files, printer.Printer {
+  @folder.check_open()
+  first = @folder.progress.completed
+  if @folder.progress.is_next_spoiled { fail Refused.spoiled(@folder.entries[first].name) }
+
+  // The driver's paper may be smaller than the one that the forms were added for.
+  for at, entry in @folder.entries[first..] {
+    if not driver.profile().takes(entry.width, entry.height) {
+      fail TooLarge { at, name: entry.name }
+    }
+  }
+
+  for _ in first..@folder.entries.size {
+    @print_next(edit driver) catch Fault(fault) {
+      fail Stopped { fault, completed: @folder.progress.completed - first, reprint: @reprint() }
+    }
+  }
+}
+
+// The form is saved as spoiled for as long as a stop could leave it with some of its dots.
+fn Queue.print_next(edit self, edit driver: Driver) fails Fault | QueueError {
+  at = @folder.progress.completed
+  file = @folder.entries[at].dots
+  dots = @folder.read_dots(file)
+  driver.load()
+  if not dots.is_blank() {
+    @folder.save_progress(Progress { completed: at, is_next_spoiled: true })
+    earlier_passes = driver.passes()
+    driver.fill(dots) catch fault {
+      if driver.passes() == earlier_passes { @folder.save_progress(Progress { completed: at }) }
+      fail fault
+    }
+  }
+
+  @folder.save_progress(Progress { completed: at + 1 })
+  @folder.delete_dots(file)
+  driver.eject()
+}
+
+// A fault's report is read from what was saved, so it always agrees with the list.
+fn Queue.reprint(self) -> Reprint {
+  next = @folder.entries.get(@folder.progress.completed) else return :nothing
+  if @folder.progress.is_next_spoiled { :spoiled(next.name) } else { :unstarted(next.name) }
+}
+
+// Records that the clerk has voided a form's spoiled copy. The form waits again in its old place.
+pub fn Queue.mark_voided(edit self, name: Str) fails Refused | QueueError uses files {
+  at = @position_of(name)
+  if @folder.progress.status_of(at) is not :spoiled { fail Refused.not_spoiled(name) }
+  var entries = copy @folder.entries
+  entries[at].voided += 1
+  @folder.save_list(entries, Progress { completed: at })
+}
+
+fn Queue.position_of(self, name: Str) -> Size fails Refused | QueueError {
+  @folder.check_open()
+  @folder.entries.find_where(entry => entry.name == name) else fail Refused.unknown(name)
 }

@@ -1,6 +1,9 @@
 import grants
 import system { FakeDisk }
 import ./bitmap { Bitmap }
+import ./printer { Command, Printer }
+import ./samples { Figures, Recorder, Sketch, struck_dots }
+import ./simulator { Simulator }
 
 with Fs, Disk, FileInfo, FileControl = FakeDisk.new()
 
@@ -37,6 +40,44 @@ fn after_stop(take queue: Queue) -> Queue {
 
 fn dots_files() -> List<Text> {
   Fs.files.keys().filter(name => name.ends_with(".dots")).sorted()
+}
+
+// What happens during one command. A stop cuts the power of the disk too.
+type Trouble = stop | paper_out | power_dip | disk_fills
+
+// A simulator that notes each command's kind, and has trouble at the one that it's told to.
+type Desk {
+  simulator: Simulator = Simulator.new(),
+  sent: List<Text> = [],
+  trouble: (Int, Trouble)? = none,
+}
+
+Desk is Printer {
+  fn run(edit self, command: Command) -> Printer.run {
+    if @trouble is some((at, trouble)) and at == @sent.size {
+      match trouble {
+        :stop => {
+          Fs.power_loss_after = 0
+          @simulator.fail_after(1, :power_dip)
+        }
+        :paper_out => @simulator.fail_after(1, :paper_out)
+        :power_dip => @simulator.fail_after(1, :power_dip)
+        :disk_fills => Fs.fullness = :full
+      }
+    }
+
+    @sent.push(if command is :pass(_) { "pass" } else { "{command}" })
+    with Printer = edit @simulator { Printer.run(command) }
+  }
+}
+
+// Prints with a new driver, and returns what the clerk is told. Command 0 is :home, and then A, B
+// and C have 1 to 5, 6 to 10 and 11 to 15.
+fn Desk.print(edit self, edit queue: Queue, trouble: (Int, Trouble)? = none) -> Text {
+  (@sent, @trouble) = ([], trouble)
+  var driver = Driver.new()
+  with Printer = edit self { queue.print(edit driver) } catch problem { return "{problem}" }
+  "done"
 }
 
 test "the first opening makes an empty queue, in a new folder or an empty one" {
@@ -143,4 +184,167 @@ test "other files in a queue's folder are left alone" {
   for name in [".DS_Store", "shopping.list", "7.txt"] { Fs.write_file("queue/{name}", "rice") }
   before = copy Fs.files
   expect shown(open()) == "A waiting" and Fs.files == before
+}
+
+test "each waiting form is printed once, and then no dots are kept" {
+  var queue = after_stop(queue_of(forms("A B C"))), desk = Desk {}
+  expect shown(queue) == "A waiting, B waiting, C waiting" and dots_files().size == 3
+  expect desk.print(edit queue) == "done"
+  expect desk.sent.join(" ") == "home" + " load pass feed(9) pass eject".repeat(3)
+  expect shown(queue) == "A complete, B complete, C complete"
+  expect desk.print(edit queue) == "done" and desk.sent.is_empty()
+  queue.close()
+  Disk.restart(0)
+  expect dots_files().is_empty() and shown(open()) == "A complete, B complete, C complete"
+}
+
+test "a stop partway through a form spoils it, and nothing is printed until it's voided" {
+  var queue = queue_of(forms("A B C")), desk = Desk {}
+  _ = desk.print(edit queue, (8, :stop))
+  queue = after_stop(queue)
+  expect shown(queue) == "A complete, B spoiled, C waiting"
+  expect desk.print(edit queue) == "B has a spoiled copy, which has to be voided first"
+  expect desk.sent.is_empty()
+
+  queue.mark_voided("B")
+  queue = after_stop(queue)
+  expect desk.print(edit queue) == "done" and desk.sent.size == 11
+  expect desk.simulator.sheets.map(sheet => struck_dots(sheet).size) == [2, 1, 2, 2]
+  expect shown(queue) == "A complete, B complete (1 voided), C complete"
+}
+
+test "a stop during an eject or a load spoils nothing" {
+  (command, expected) =
+    each((10, "A complete, B complete, C waiting"), (6, "A complete, B waiting, C waiting"))
+
+  var queue = queue_of(forms("A B C")), desk = Desk {}
+  _ = desk.print(edit queue, (command, :stop))
+  expect shown(after_stop(queue)) == expected
+}
+
+test "the queue remembers a spoiled copy, and a report covers just its own call" {
+  var queue = queue_of(forms("A B C")), desk = Desk {}
+  expect desk.print(edit queue, (7, :paper_out))
+    == "the paper ran out: void the spoiled copy of B, and print again from that form"
+  expect shown(queue) == "A complete, B spoiled, C waiting"
+  queue = after_stop(queue)
+  expect shown(queue) == "A complete, B spoiled, C waiting"
+  expect queue.mark_voided("A") fails Refused.not_spoiled("A")
+  expect queue.mark_voided("C") fails Refused.not_spoiled("C")
+  expect queue.mark_voided("b") fails Refused.unknown("b")
+
+  queue.mark_voided("B")
+  expect desk.print(edit queue, (1, :power_dip))
+    == "the power dipped: nothing is spoiled, so print again from B"
+  expect queue.mark_voided("B") fails Refused.not_spoiled("B")
+  expect shown(queue) == "A complete, B waiting (1 voided), C waiting"
+
+  _ = desk.print(edit queue, (2, :paper_out))
+  queue.mark_voided("B")
+  expect shown(queue) == "A complete, B waiting (2 voided), C waiting"
+}
+
+test "nothing more is sent once the disk takes no writes" {
+  (command, sent, expected) = each(
+    (4, "home load pass feed(9) pass", "A spoiled, B waiting, C waiting"),
+    (1, "home load", "A waiting, B waiting, C waiting"),
+  )
+
+  var queue = queue_of(forms("A B C")), desk = Desk {}
+  expect desk.print(edit queue, (command, :disk_fills)).starts_with("the queue couldn't be saved")
+  expect desk.sent.join(" ") == sent
+  Fs.fullness = :not_full
+  expect desk.print(edit queue) == "the queue has to be opened again" and desk.sent.is_empty()
+  expect queue.mark_voided("A") fails QueueError.closed
+  expect shown(open()) == expected
+}
+
+test "a form with no dots uses a sheet, and a stop never spoils it" {
+  blank = Form { name: "A", dots: each(Bitmap.blank(0, 0), Bitmap.blank(0, 5), Bitmap.blank(9, 9)) }
+  var queue = queue_of([blank]), desk = Desk {}
+  Fs.power_loss_after = each(0..8)
+  _ = desk.print(edit queue)
+  queue = after_stop(queue)
+  expect desk.print(edit queue) == "done" and shown(queue) == "A complete"
+  expect not desk.simulator.sheets.is_empty() and desk.simulator.passes == 0
+}
+
+test "dots that are damaged while the queue is open aren't printed" {
+  var queue = queue_of(forms("A B C")), desk = Desk {}
+  at = each(0..20)
+  Fs.files["queue/1.dots"][at] ^= 1
+  before = copy Fs.files
+  expect desk.print(edit queue) == "the queue is damaged: 1.dots is missing or has been changed"
+  expect queue.add(forms("D")) fails QueueError.closed
+  expect desk.sent.is_empty() and Fs.files == before
+}
+
+test "a waiting form that's larger than the driver's paper stops the printing before it starts"
+    with Printer = Recorder {} {
+  var queue = Queue.open(grants.writable("queue"), Profile { columns: 961 })
+  var wide_driver = Driver.new(Profile { columns: 961 }), driver = Driver.new()
+  queue.add([Form { ..wide(), name: "V" }])
+  queue.print(edit wide_driver)
+  queue.add(forms("A") + [wide()])
+  expect queue.print(edit driver) fails TooLarge { at: 1, name: "W" }
+  expect Printer.sent == ["home", "load", "eject"]
+  expect shown(queue) == "V complete, A waiting, W waiting"
+}
+
+// A printer that writes down its commands, and has a fault at one of them.
+type Faulty { recorder: Recorder = Recorder {}, at: Int, fault: Fault }
+
+Faulty is Printer {
+  fn run(edit self, command: Command) -> Printer.run {
+    answer = with Printer = edit @recorder { Printer.run(command) }
+    if @recorder.sent.size != @at + 1 { return answer }
+    match @fault {
+      :paper_out => :paper_out
+      :power_dip => :power_dip
+      :no_answer => :malformed
+    }
+  }
+}
+
+// The queue starts with a complete form, which a report mustn't count.
+fn compare_with_direct(batch: [Form], profile: Profile, at: Int, fault: Fault) {
+  var queue = queue_of(forms("Earlier")), desk = Desk {}
+  expect desk.print(edit queue) == "done"
+  queue.add(batch)
+
+  var driver = Driver.new(profile), direct = Faulty { at, fault }, expected: Stopped? = none
+  with Printer = edit direct { driver.print(batch) } catch Stopped(stopped) { expected = stopped }
+  driver = Driver.new(profile)
+  var queued = Faulty { at, fault }, report: Stopped? = none
+  with Printer = edit queued { queue.print(edit driver) } catch Stopped(stopped) {
+    report = stopped
+  }
+
+  expect queued.recorder.sent == direct.recorder.sent and report == expected
+
+  completed = expected?.completed else batch.size
+  listed = queue.list()
+  for position, form in listed[1..] {
+    expect (form.status is :complete) == (position < completed)
+    expect (form.status is :spoiled) == (expected?.reprint == :spoiled(form.name))
+  }
+
+  expect after_stop(queue).list() == listed
+}
+
+test "a fault at any command is reported as it is without a queue, and the list agrees" {
+  // The low form has a feed and a move between its load and its first pass.
+  low = Form { name: "Low", dots: Bitmap.from_picture(["", "..#"]) }
+  blank = Form { name: "Blank", dots: Bitmap.blank(2, 2) }
+  compare_with_direct([low, blank] + forms("A"), Profile {}, each(0..=13), each(Fault.all))
+}
+
+test "any batch gets the same commands and report as it does without a queue" (
+  sketches: [Sketch; 2],
+  figures: Figures,
+  at: u8,
+  fault: Fault,
+) {
+  batch = List.filled_by(2, i => Form { name: "Form {i}", dots: sketches[i].bitmap() })
+  compare_with_direct(batch, figures.profile(), at, fault)
 }

@@ -124,6 +124,29 @@ pub fn Folder.save_list(edit self, take entries: List<Entry>, progress: Progress
   @lock = lock
 }
 
+// This doesn't touch the list, so it takes the same time however long that is.
+pub fn Folder.save_progress(edit self, progress: Progress) fails QueueError {
+  lock = @lock.take() else fail QueueError.closed
+  saving(() => replace_root(@place, Root { list: @list, progress }))
+  @progress = progress
+  @lock = lock
+}
+
+// The file is checked again, since the queue may have been open for a long time.
+pub fn Folder.read_dots(edit self, file: SavedFile) -> Bitmap fails QueueError {
+  lock = @lock.take() else fail QueueError.closed
+  name = dots_name(file)
+  dots = Bitmap.decode(read_checked(@place, name, file.checksum)) else fail QueueError.damaged(name)
+  @lock = lock
+  dots
+}
+
+pub fn Folder.delete_dots(edit self, file: SavedFile) fails QueueError {
+  lock = @lock.take() else fail QueueError.closed
+  saving(() => @place.remove(dots_name(file)))
+  @lock = lock
+}
+
 fn Folder.next_file(edit self, contents: [u8]) -> SavedFile {
   @last_number += 1
   SavedFile { number: @last_number, checksum: checksum(contents) }
