@@ -135,6 +135,23 @@ pub fn Queue.mark_voided(edit self, name: Str) fails Refused | QueueError uses f
   @folder.save_list(entries, Progress { completed: at })
 }
 
+// Removes a waiting or complete form, which frees its name.
+pub fn Queue.remove(edit self, name: Str) fails Refused | QueueError uses files {
+  at = @position_of(name)
+  progress = @folder.progress
+  var entries = copy @folder.entries
+  removed = entries.remove(at)
+  match progress.status_of(at) {
+    :spoiled => fail Refused.spoiled(name)
+    :complete =>
+      @folder.save_list(entries, Progress { ..progress, completed: progress.completed - 1 })
+    :waiting => {
+      @folder.save_list(entries, progress)
+      @folder.delete_dots(removed.dots)
+    }
+  }
+}
+
 fn Queue.position_of(self, name: Str) -> Size fails Refused | QueueError {
   @folder.check_open()
   @folder.entries.find_where(entry => entry.name == name) else fail Refused.unknown(name)

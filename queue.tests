@@ -205,6 +205,7 @@ test "a stop partway through a form spoils it, and nothing is printed until it's
   expect shown(queue) == "A complete, B spoiled, C waiting"
   expect desk.print(edit queue) == "B has a spoiled copy, which has to be voided first"
   expect desk.sent.is_empty()
+  expect queue.remove("B") fails Refused.spoiled("B")
 
   queue.mark_voided("B")
   queue = after_stop(queue)
@@ -347,4 +348,35 @@ test "any batch gets the same commands and report as it does without a queue" (
 ) {
   batch = List.filled_by(2, i => Form { name: "Form {i}", dots: sketches[i].bitmap() })
   compare_with_direct(batch, figures.profile(), at, fault)
+}
+
+test "a complete form keeps its name until it's removed" {
+  var queue = queue_of(forms("A B C")), desk = Desk {}
+  expect desk.print(edit queue) == "done"
+  expect queue.add(forms("D A")) fails Refused.duplicate("A")
+  expect queue.add(forms("D D")) fails Refused.duplicate("D")
+  expect queue.add(forms("A") + [wide()]) fails TooLarge { at: 1, name: "W" }
+  expect queue.remove("D") fails Refused.unknown("D")
+  queue.remove("A")
+  queue.add(forms("D A"))
+  expect shown(after_stop(queue)) == "B complete, C complete, D waiting, A waiting"
+}
+
+test "removing a form leaves another one spoiled" {
+  (name, expected) = each(("A", "B spoiled, C waiting"), ("C", "A complete, B spoiled"))
+  var queue = queue_of(forms("A B C")), desk = Desk {}
+  _ = desk.print(edit queue, (7, :paper_out))
+  queue.remove(name)
+  expect shown(queue) == expected
+  expect shown(after_stop(queue)) == expected
+}
+
+test "removing the last waiting form leaves no dots, and forgets its voided copies" {
+  var queue = queue_of(forms("A B")), desk = Desk {}
+  _ = desk.print(edit queue, (7, :paper_out))
+  queue.mark_voided("B")
+  queue.remove("B")
+  expect dots_files().is_empty()
+  queue.add(forms("B"))
+  expect shown(queue) == "A complete, B waiting"
 }
