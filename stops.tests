@@ -137,7 +137,7 @@ fn start_day_and_recover(mishap: Mishap, seed: Int) -> Bool {
 
 // In each of these, the last moment is past the end of the work, which shows that none was missed.
 test "a stop at any write loses no form and repeats none" {
-  (moment, seed) = (each(0..=80), each(0..6))
+  (moment, seed) = (each(0..=80), each(0..32))
   was_cut_short = start_day_and_recover(:stop_at_disk(u8(moment)), seed)
   expect moment < 80 or not was_cut_short
 }
