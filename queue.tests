@@ -1,4 +1,5 @@
 import grants
+import sim
 import system { FakeDisk }
 import ./bitmap { Bitmap }
 import ./printer { Command, Printer }
@@ -379,4 +380,21 @@ test "removing the last waiting form leaves no dots, and forgets its voided copi
   expect dots_files().is_empty()
   queue.add(forms("B"))
   expect shown(queue) == "A complete, B waiting"
+}
+
+test "saving a form's progress is the same work with 1,000 forms waiting as with one" {
+  var queue = queue_of(forms("A")), desk = Desk {}
+  var work = List<(Int, Int, Int)>()
+  for others in [0, 999] {
+    queue.add(List.filled_by(others, at => Form { name: "Form {at}", dots: Bitmap.blank(1, 1) }))
+    (calls, changes, writes) = (sim.file_operations(), Fs.changes_tried, Disk.write_at.calls.size)
+    _ = desk.print(edit queue, (5, :power_dip))
+    written = Disk.write_at.calls[writes..].sum(call => call.args.data.size)
+    work.push((sim.file_operations() - calls, Fs.changes_tried - changes, written))
+    queue.remove("A")
+    queue.add(forms("A"))
+  }
+
+  // The list's number takes two more bytes, in each of the two saves.
+  expect work[0].2 > 0 and work[1] == (work[0].0, work[0].1, work[0].2 + 4)
 }
