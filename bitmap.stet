@@ -54,7 +54,6 @@ pub spec fn Bitmap.is_dot(self, column: Int, row: Int) -> Bool {
 }
 
 pub Bitmap is Equal
-Bitmap is Bytes
 
 pub fn Bitmap.blank(width: Width, height: Height) -> Bitmap {
   claim result.width == width and result.height == height
@@ -242,12 +241,47 @@ pub fn Bitmap.picture(self) -> List<Text> {
   })
 }
 
-internal fn Bitmap.is_blank(self) -> Bool { @words.all(word => word == 0) }
+internal fn Bitmap.is_blank(self) -> Bool {
+  claim if result {
+    every column: Int {
+      every row: Int { not @is_dot(column, row) }
+    }
+  }
 
-// The bytes that a queue saves.
-internal fn Bitmap.encode(self) -> List<u8> { encoding.encode(self) }
+  @words.all(word => word == 0)
+}
 
-internal fn Bitmap.decode(saved: [u8]) -> Bitmap? { encoding.try_decode<Bitmap>(saved) }
+// What a queue saves. Bitmap can't be read from bytes itself, as a reader can't test its claims.
+data SavedBitmap is Bytes { width: Width, height: Height, words: List<u64> }
+
+internal fn Bitmap.encode(self) -> List<u8> {
+  encoding.encode(SavedBitmap { width: @width, height: @height, words: @words })
+}
+
+internal fn Bitmap.decode(encoded: [u8]) -> Bitmap? {
+  SavedBitmap { width, height, words } = try encoding.try_decode<SavedBitmap>(encoded)
+  if words.size != height * width.ceil_div(64) or has_overhang(words, width, height) { return none }
+  Bitmap { width, height, words }
+}
+
+fn has_overhang(words: [u64], width: Width, height: Height) -> Bool {
+  require words.size == height * width.ceil_div(64)
+  claim result == any row in 0..height {
+    any column in width..64 * width.ceil_div(64) { bit_at(words, width, column, row) }
+  }
+
+  for row in 0..height {
+    for column in width..64 * width.ceil_div(64) {
+      word = words[row * width.ceil_div(64) + column / 64]
+      if ((word >> (column % 64)) & 1) == 1 {
+        prove bit_at(words, width, column, row)
+        return true
+      }
+    }
+  }
+
+  false
+}
 
 internal fn Bitmap.words_per_row(self) -> Size { @width.ceil_div(64) }
 

@@ -46,3 +46,10 @@ test "packed rows of any width agree with setting each dot" (seed: u8) {
 
   expect Bitmap.from_packed(width, bytes) == expected
 }
+
+test "saved words that no bitmap could have are refused" {
+  words: List<u64> = each([], [1], [1, 1, 1], [1, 8], [1 << 63, 1])
+  expect Bitmap.decode(encoding.encode(SavedBitmap { width: 3, height: 2, words })) is none
+  expect Bitmap.decode(encoding.encode(SavedBitmap { width: 3, height: 2, words: [1, 4] }))
+    == Bitmap.from_picture(["#..", "..#"])
+}

@@ -222,6 +222,8 @@ fn Driver.strike(edit self, dots: Bitmap) fails Fault {
 // The three steps of printing a form are `load`, `fill` and `eject`. The head is only put back if a
 // step goes well, since a fault leaves its position and heat unknown.
 internal fn Driver.load(edit self) fails Fault {
+  claim if succeeds { @has_fresh_form() }
+
   var head = @head.take() else {
     @link.send(:home)
     Head.homed(@link.profile)
@@ -234,6 +236,7 @@ internal fn Driver.load(edit self) fails Fault {
 // Strikes the dots on the form that has just been loaded.
 internal fn Driver.fill(edit self, dots: Bitmap) fails Fault {
   proved require @has_fresh_form() and dots.width <= @link.profile.columns
+  claim if succeeds { @holds_copy_of(dots) }
 
   var head = @head.take() else panic("no form has been loaded")
   head.print(dots, edit @link)
@@ -246,6 +249,11 @@ internal fn Driver.eject(edit self) fails Fault {
   head = @head.take()
   @link.send(:eject)
   @head = head
+}
+
+// The form that was loaded last has each of these dots exactly once, and no other.
+internal spec fn Driver.holds_copy_of(self, dots: Bitmap) -> Bool {
+  @sheets().size > 0 and is_copy(@link.sheet(), dots, @link.profile.offset)
 }
 
 spec fn Driver.has_fresh_form(self) -> Bool {

@@ -1,7 +1,8 @@
 // Claims that can't stand on the functions that they're about.
 import ./dotmatrix { Bitmap, Driver, Form }
 import ./plan/link { too_many_passes }
-import ./simulator  // So that the claim at the top of dotmatrix.stet covers it too.
+import ./queue
+import ./simulator  // So that the claim at the top of dotmatrix.stet covers these two.
 
 // A panic would leave the clerk with no report. On Driver.print, this claim would also forbid a
 // provider to panic, as the simulator is meant to.
@@ -18,3 +19,6 @@ pub fn reading_never_panics(rows: [Str], width: Int, bytes: [u8]) {
   _ = Bitmap.from_picture(rows) catch _ {}
   _ = Bitmap.from_packed(width, bytes) catch _ {}
 }
+
+// The bytes that a queue saves for a form's dots read back as the same dots.
+pub proof fn saved_dots_read_back(dots: Bitmap) { claim Bitmap.decode(dots.encode()) == dots }

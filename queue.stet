@@ -7,7 +7,8 @@ pub module
 
 import grants { Writable }
 import ./dotmatrix { Driver, Form, Reprint, Stopped, TooLarge }
-import ./printer { Fault, Profile }
+import ./plan/link { has_met_fault, is_what_went_wrong }
+import ./printer { Fault, Printer, Profile }
 import ./spool/contents { Entry, Progress }
 import ./spool/folder { Folder }
 
@@ -55,6 +56,39 @@ pub fn Queue.list(self) -> List<QueuedForm> fails QueueError {
 // Adds the whole batch with its dots, or none of it. A name can't be used twice, so it's safe to
 // repeat an add that may have been made.
 pub fn Queue.add(edit self, forms: [Form]) fails TooLarge | Refused | QueueError uses files {
+  // The batch is saved in one change, behind the forms that were there, which stay as they were.
+  spec earlier = old @folder.entries
+  claim Folder.save_list.calls.size <= 1
+  claim if succeeds {
+    @folder.progress == old @folder.progress
+      and earlier.is_prefix_of(@folder.entries)
+      and @folder.entries.size == earlier.size + forms.size
+      and every at, form in forms { is_new_entry(@folder.entries[earlier.size + at], form) }
+  }
+
+  // Size is looked at first. A batch that isn't refused is added, unless the disk fails.
+  claim (fails TooLarge(_))
+    == ((old @folder).is_open() and any form in forms {
+      form.dots.width > @profile.columns or form.dots.height > @profile.rows
+    })
+
+  claim if fails QueueError(_) {
+    not (old @folder).is_open() or Folder.write_dots failed _ or Folder.save_list failed _
+  }
+
+  // No name is added twice, and a refusal names the first form that repeats one.
+  claim if succeeds {
+    every at in 0..forms.size { not is_repeat(forms, at, earlier) }
+  }
+
+  claim if fails Refused(refused) {
+    any at, form in forms {
+      refused == :duplicate(form.name)
+        and is_repeat(forms, at, earlier)
+        and every other in 0..at { not is_repeat(forms, other, earlier) }
+    }
+  }
+
   @folder.check_open()
   for at, form in forms {
     if not @profile.takes(form.dots.width, form.dots.height) {
@@ -63,7 +97,11 @@ pub fn Queue.add(edit self, forms: [Form]) fails TooLarge | Refused | QueueError
   }
 
   var names = Set.of(@folder.entries.map(entry => entry.name))
-  for form in forms {
+  for at, form in forms {
+    invariant every name: Text { names.has(name) == is_taken(name, earlier, forms[..at]) }
+    invariant every other in 0..at { not is_repeat(forms, other, earlier) }
+
+    prove names.has(form.name) == is_repeat(forms, at, earlier)
     if names.has(form.name) { fail Refused.duplicate(form.name) }
     names.add(form.name)
   }
@@ -78,10 +116,59 @@ pub fn Queue.add(edit self, forms: [Form]) fails TooLarge | Refused | QueueError
   @folder.save_list(entries, @folder.progress)
 }
 
+spec fn is_new_entry(entry: Entry, form: Form) -> Bool {
+  entry.name == form.name
+    and entry.voided == 0
+    and entry.width == form.dots.width
+    and entry.height == form.dots.height
+}
+
+spec fn is_repeat(forms: [Form], at: Int, entries: [Entry]) -> Bool {
+  forms.get(at) is some(form) and is_taken(form.name, entries, forms[..at])
+}
+
+spec fn is_taken(name: Str, entries: [Entry], forms: [Form]) -> Bool {
+  (any entry in entries { entry.name == name }) or any form in forms { form.name == name }
+}
+
 // Prints the waiting forms in order, as `Driver.print` would, and saves each one's progress. A
 // position or a count in a failure is among the forms that were waiting.
 pub fn Queue.print(edit self, edit driver: Driver) fails TooLarge | Stopped | Refused | QueueError
-    uses files, printer.Printer {
+    uses files, Printer {
+  // The claims of `print_next` cover every command that's sent, and all that's saved.
+  claim never uses Printer except [Queue.print_next]
+  claim never uses files except [Queue.print_next]
+
+  // No form is lost, and a complete one stays complete.
+  spec start = old @folder.progress
+  claim @folder.entries == old @folder.entries and @folder.progress.completed >= start.completed
+  claim if succeeds { @folder.progress.completed == @folder.entries.size }
+
+  // Nothing is sent while a form is spoiled, or once saving or the printer has failed.
+  claim if start.is_next_spoiled or not (old @folder).is_open() {
+    fails and Printer.run never called
+  }
+
+  claim before Printer.run(_) { not has_met_fault() and not has_disk_failed() }
+  claim if succeeds { not has_met_fault() and not has_disk_failed() }
+
+  // Printing is only refused for a spoiled form, which it names.
+  claim if fails Refused(refused) {
+    start.is_next_spoiled and refused == :spoiled(@folder.entries[start.completed].name)
+  }
+
+  // The report agrees with the list.
+  claim if fails Stopped(stopped) {
+    next = start.completed + stopped.completed
+    is_what_went_wrong(stopped.fault)
+      and @folder.progress.completed == next
+      and (stopped.reprint is :spoiled(_)) == @folder.progress.is_next_spoiled
+      and match stopped.reprint {
+        :spoiled(name) | :unstarted(name) => @folder.entries.get(next)?.name == name
+        :nothing => next == @folder.entries.size
+      }
+  }
+
   @folder.check_open()
   first = @folder.progress.completed
   if @folder.progress.is_next_spoiled { fail Refused.spoiled(@folder.entries[first].name) }
@@ -93,7 +180,11 @@ pub fn Queue.print(edit self, edit driver: Driver) fails TooLarge | Stopped | Re
     }
   }
 
-  for _ in first..@folder.entries.size {
+  for at in first..@folder.entries.size {
+    invariant @folder.entries == old @folder.entries
+      and @folder.progress == Progress { completed: at }
+    invariant driver.profile() == (old driver).profile()
+
     @print_next(edit driver) catch Fault(fault) {
       fail Stopped { fault, completed: @folder.progress.completed - first, reprint: @reprint() }
     }
@@ -102,9 +193,52 @@ pub fn Queue.print(edit self, edit driver: Driver) fails TooLarge | Stopped | Re
 
 // The form is saved as spoiled for as long as a stop could leave it with some of its dots.
 fn Queue.print_next(edit self, edit driver: Driver) fails Fault | QueueError {
+  spec next = old @folder.progress.completed
+  proved require @folder.progress.status_of(next) is :waiting
+  proved require next < @folder.entries.size
+    and @folder.entries[next].width <= driver.profile().columns
+  claim @folder.entries == old @folder.entries and driver.profile() == (old driver).profile()
+  claim next <= @folder.progress.completed <= next + 1
+  claim if succeeds { @folder.progress == Progress { completed: next + 1 } }
+  claim if succeeds { not has_met_fault() and not has_disk_failed() }
+  claim if fails Fault(fault) { is_what_went_wrong(fault) }
+
+  // After a fault, the form is spoiled just if it was sent a pass and isn't complete.
+  claim if fails Fault(_) {
+    @folder.progress.is_next_spoiled == (@folder.progress.completed == next and has_sent_pass())
+  }
+
+  // The rest hold at each call, and so at whatever moment the computer stops.
+  claim before Printer.run(_) { not has_met_fault() and not has_disk_failed() }
+
+  // A pass is only sent while the form is saved as spoiled, and its eject once it's saved as
+  // complete.
+  claim before Printer.run(command) {
+    if command is :pass(_) { is_saved_as(:spoiled, next) }
+  }
+
+  claim before Printer.run(command) {
+    if command is :eject { is_saved_as(:complete, next) }
+  }
+
+  // Nothing is saved until the load is confirmed. A form that has had a pass is never saved as
+  // waiting, and none is saved as complete without all its dots.
+  claim before Folder.save_progress(_, saved) {
+    Driver.load returned _ and match saved.status_of(next) {
+      :waiting => saved.completed == next and not has_sent_pass()
+      :spoiled => true
+      :complete => saved == Progress { completed: next + 1 } and has_struck_dots_read()
+    }
+  }
+
+  claim before Folder.read_dots(_, entry) { entry == old @folder.entries[next] }
+  claim before Folder.delete_dots(_, file) {
+    file == old @folder.entries[next].dots and is_saved_as(:complete, next)
+  }
+
   at = @folder.progress.completed
-  file = @folder.entries[at].dots
-  dots = @folder.read_dots(file)
+  entry = @folder.entries[at]
+  dots = @folder.read_dots(entry)
   driver.load()
   if not dots.is_blank() {
     @folder.save_progress(Progress { completed: at, is_next_spoiled: true })
@@ -116,8 +250,30 @@ fn Queue.print_next(edit self, edit driver: Driver) fails Fault | QueueError {
   }
 
   @folder.save_progress(Progress { completed: at + 1 })
-  @folder.delete_dots(file)
+  @folder.delete_dots(entry.dots)
   driver.eject()
+}
+
+spec fn is_saved_as(status: Status, at: Int) -> Bool {
+  last Folder.save_progress(_, saved) returned _ and saved.status_of(at) == status
+}
+
+spec fn has_sent_pass() -> Bool {
+  any Printer.run(sent) returned _ { sent is :pass(_) }
+}
+
+spec fn has_disk_failed() -> Bool {
+  Folder.save_progress failed _ or Folder.read_dots failed _ or Folder.delete_dots failed _
+}
+
+// The dots that were read from the disk have been struck, on a sheet that has no others.
+spec fn has_struck_dots_read() -> Bool {
+  any Folder.read_dots(_, _) returned dots {
+    dots.is_blank() and not has_sent_pass()
+      or any Driver.fill(driver, struck) returned _ {
+        struck == dots and driver.holds_copy_of(dots)
+      }
+  }
 }
 
 // A fault's report is read from what was saved, so it always agrees with the list.
@@ -128,6 +284,17 @@ fn Queue.reprint(self) -> Reprint {
 
 // Records that the clerk has voided a form's spoiled copy. The form waits again in its old place.
 pub fn Queue.mark_voided(edit self, name: Str) fails Refused | QueueError uses files {
+  // Only the spoiled form is voided, and nothing else changes.
+  spec earlier = old @folder.entries
+  spec next = old @folder.progress.completed
+  claim if succeeds {
+    old @folder.progress.is_next_spoiled
+      and earlier[next].name == name
+      and @folder.progress == Progress { completed: next }
+      and @folder.entries
+        == earlier.with_item_at(next, Entry { ..earlier[next], voided: earlier[next].voided + 1 })
+  }
+
   at = @position_of(name)
   if @folder.progress.status_of(at) is not :spoiled { fail Refused.not_spoiled(name) }
   var entries = copy @folder.entries
@@ -137,6 +304,21 @@ pub fn Queue.mark_voided(edit self, name: Str) fails Refused | QueueError uses f
 
 // Removes a waiting or complete form, which frees its name.
 pub fn Queue.remove(edit self, name: Str) fails Refused | QueueError uses files {
+  // Only the named form goes, which isn't spoiled, and each of the others keeps its status.
+  spec earlier = old @folder.entries
+  spec start = old @folder.progress
+  claim if succeeds {
+    any at, entry in earlier {
+      entry.name == name
+        and start.status_of(at) is not :spoiled
+        and @folder.entries == earlier[..at] + earlier[at + 1..]
+        and every other in 0..@folder.entries.size {
+          @folder.progress.status_of(other)
+            == start.status_of(if other < at { other } else { other + 1 })
+        }
+    }
+  }
+
   at = @position_of(name)
   progress = @folder.progress
   var entries = copy @folder.entries

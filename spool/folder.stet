@@ -56,6 +56,9 @@ pub unique type Folder {
   last_number: Size,
   lock: io.File?,
 }
+  claim @progress.is_within(@entries.size)
+
+pub spec fn Folder.is_open(self) -> Bool { @lock is not none }
 
 pub fn Folder.open(take place: Writable) -> Folder fails QueueError {
   lock = lock_folder(edit place)
@@ -101,6 +104,8 @@ pub fn Folder.check_open(self) fails QueueError {
 
 // The file is no part of the queue until it's in a list that has been saved.
 pub fn Folder.write_dots(edit self, dots: Bitmap) -> SavedFile fails QueueError {
+  claim @is_open() == succeeds and @entries == old @entries and @progress == old @progress
+
   lock = @lock.take() else fail QueueError.closed
   encoded = dots.encode()
   file = @next_file(encoded)
@@ -111,6 +116,10 @@ pub fn Folder.write_dots(edit self, dots: Bitmap) -> SavedFile fails QueueError 
 
 // Replaces the entries and the progress together.
 pub fn Folder.save_list(edit self, take entries: List<Entry>, progress: Progress) fails QueueError {
+  proved require progress.is_within(entries.size)
+  claim @is_open() == succeeds
+  claim if succeeds { @entries == old entries and @progress == progress }
+
   lock = @lock.take() else fail QueueError.closed
   saved = Entries { entries }
   encoded = bytes.encode(saved)
@@ -126,6 +135,10 @@ pub fn Folder.save_list(edit self, take entries: List<Entry>, progress: Progress
 
 // This doesn't touch the list, so it takes the same time however long that is.
 pub fn Folder.save_progress(edit self, progress: Progress) fails QueueError {
+  proved require progress.is_within(@entries.size)
+  claim @is_open() == succeeds and @entries == old @entries
+  claim @progress == if succeeds { progress } else { old @progress }
+
   lock = @lock.take() else fail QueueError.closed
   saving(() => replace_root(@place, Root { list: @list, progress }))
   @progress = progress
@@ -133,15 +146,25 @@ pub fn Folder.save_progress(edit self, progress: Progress) fails QueueError {
 }
 
 // The file is checked again, since the queue may have been open for a long time.
-pub fn Folder.read_dots(edit self, file: SavedFile) -> Bitmap fails QueueError {
+pub fn Folder.read_dots(edit self, entry: Entry) -> Bitmap fails QueueError {
+  claim if succeeds {
+    result.width == entry.width and result.height == entry.height
+  }
+
+  claim @is_open() == succeeds and @entries == old @entries and @progress == old @progress
+
   lock = @lock.take() else fail QueueError.closed
-  name = dots_name(file)
-  dots = Bitmap.decode(read_checked(@place, name, file.checksum)) else fail QueueError.damaged(name)
+  name = dots_name(entry.dots)
+  dots = Bitmap.decode(read_checked(@place, name, entry.dots.checksum))
+    else fail QueueError.damaged(name)
+  if dots.width != entry.width or dots.height != entry.height { fail QueueError.damaged(name) }
   @lock = lock
   dots
 }
 
 pub fn Folder.delete_dots(edit self, file: SavedFile) fails QueueError {
+  claim @is_open() == succeeds and @entries == old @entries and @progress == old @progress
+
   lock = @lock.take() else fail QueueError.closed
   saving(() => @place.remove(dots_name(file)))
   @lock = lock
