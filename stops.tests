@@ -1,7 +1,9 @@
 // Stops the computer, and fails the disk and the printer, at every moment of a queue's work. What
 // the queue says afterward is judged by the paper that came out.
 import grants
+import sim
 import system { FakeDisk }
+import tasks
 import ./dotmatrix { Bitmap, Driver, Form, Profile }
 import ./printer { Command, Fault, Printer }
 import ./queue { Queue, QueueError, QueuedForm, Refused }
@@ -290,4 +292,35 @@ test "a mishap at any moment of a void, a removal or an opening leaves it whole 
     Step { action: :void, mishap: :nothing, seed: 0 },
     Step { action: :print, mishap: :stop_at_disk(255), seed: 0 },
   ])
+}
+
+// Opens the queue and adds a form, waiting for as long as another program has it open.
+fn add_in_turn(column: Int) -> Bool {
+  loop {
+    {
+      var queue = open()
+      queue.add([form_in(column, "Form {column}")])
+      return true
+    } catch problem {
+      if problem is not QueueError.in_use { return false }
+      sim.sleep(1s)
+    }
+  }
+}
+
+fn names_after_stop() -> List<Text> {
+  Disk.restart(Sim.below(9))
+  open().list().map(form => form.name).sorted()
+}
+
+test "programs that race to make the queue take turns" {
+  expect simulate(only: [], () => tasks.map_index(3, add_in_turn)) == [true, true, true]
+  expect names_after_stop() == ["Form 0", "Form 1", "Form 2"]
+}
+
+test "however the disk fails in that race, no add that was reported is lost" {
+  added = simulate(() => tasks.map_index(3, add_in_turn))
+  names = names_after_stop()
+  expect Set.of(names).size == names.size
+  for column, was_added in added { expect names.has("Form {column}") or not was_added }
 }
