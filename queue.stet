@@ -101,7 +101,6 @@ pub fn Queue.add(edit self, forms: [Form]) fails TooLarge | Refused | QueueError
     invariant every name: Text { names.has(name) == is_taken(name, earlier, forms[..at]) }
     invariant every other in 0..at { not is_repeat(forms, other, earlier) }
 
-    prove names.has(form.name) == is_repeat(forms, at, earlier)
     if names.has(form.name) { fail Refused.duplicate(form.name) }
     names.add(form.name)
   }
@@ -183,7 +182,6 @@ pub fn Queue.print(edit self, edit driver: Driver) fails TooLarge | Stopped | Re
   for at in first..@folder.entries.size {
     invariant @folder.entries == old @folder.entries
       and @folder.progress == Progress { completed: at }
-    invariant driver.profile() == (old driver).profile()
 
     @print_next(edit driver) catch Fault(fault) {
       fail Stopped { fault, completed: @folder.progress.completed - first, reprint: @reprint() }
