@@ -41,7 +41,7 @@ QueueError is Shown {
   }
 }
 
-// What the progress file holds, after its checksum.
+// What the progress file holds, before its checksum.
 data Root is Bytes { list: SavedFile, progress: Progress }
 
 data Entries is Bytes { entries: List<Entry> }
@@ -234,16 +234,17 @@ fn checksum(contents: [u8]) -> u64 { crc.crc64(0, contents) }
 
 fn read_root(place: Writable) -> Root fails QueueError {
   contents = read_file(place, progress_name)
-  if contents.le64(0) is some(sum) and sum == checksum(contents[8..]) {
-    if bytes.try_decode<Root>(contents[8..]) is some(root) { return root }
+  end = contents.size - 8
+  if end < 0 or contents.le64(end) != checksum(contents[..end]) {
+    fail QueueError.damaged(progress_name)
   }
 
-  fail QueueError.damaged(progress_name)
+  bytes.try_decode<Root>(contents[..end]) else fail QueueError.damaged(progress_name)
 }
 
 fn replace_root(place: Writable, root: Root) fails io.Error {
   encoded = bytes.encode(root)
-  write_new(place, draft_name, concat([checksum(encoded).le_bytes(), encoded]))
+  write_new(place, draft_name, concat([encoded, checksum(encoded).le_bytes()]))
   place.rename(draft_name, progress_name)
 }
 
