@@ -229,6 +229,11 @@ fn Queue.print_next(edit self, edit driver: Driver) fails Fault | QueueError {
     }
   }
 
+  // There's no second copy: the form gets one sheet, and once it's saved as complete, it stays so.
+  claim Driver.load.calls.size <= 1
+  claim before Folder.save_progress(_, _) { not is_saved_as(:complete, next) }
+  claim never uses files except [Folder.read_dots, Folder.save_progress, Folder.delete_dots]
+
   claim before Folder.read_dots(_, entry) { entry == old @folder.entries[next] }
   claim before Folder.delete_dots(_, file) {
     file == old @folder.entries[next].dots and is_saved_as(:complete, next)
