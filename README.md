@@ -8,6 +8,7 @@ give it rows of dots, and it sends the printer feeds, carriage moves and passes 
 - It slows a pass if a pin wouldn't recover in time, and delays or splits one that would overheat
   the head.
 - If the paper runs out or the power dips, it stops and says which form to print again.
+- Its print queue is saved on disk, and knows which forms came out even if the computer stopped too.
 
 ## Using it
 Add the package with `stet add DIR koro/dotmatrix`. This program prints on the simulator that comes
@@ -52,15 +53,87 @@ the paper ran out: void the spoiled copy of Receipt 2, and print again from that
 | A real printer | Provide the `Printer` port. Its one operation carries out a `Command`, and answers when it's over. printer.stet lists the seven commands. |
 | A preview or a test | `Simulator`, which keeps each sheet, can be told when to fail, and panics if a rule of the printer is broken. |
 
-Keep one `Driver` for each printer. It saves nothing, so if a power dip could stop your computer too,
-print one form in each call and save its name first.
+Keep one `Driver` for each printer. It touches no disk, so if a power dip could stop your computer
+too, print through a queue.
 
 demo/main.stet prints two receipts through a power dip, and draws the sheets in the terminal. Build
 it with `stet build demo/main.stet -o tmp/demo`, and run `tmp/demo`.
 
+## The queue
+A queue keeps forms in a folder that you name. It outlives a *stop*, which is the computer halting at
+any moment, with no warning. To use one, add `may use files` below the package's entry in your
+package.stet. This program can be stopped and run again any number of times, and issues one receipt:
+
+```stet
+import grants
+import io
+import koro/dotmatrix { Bitmap, Driver, Form }
+import koro/dotmatrix/printer { Printer }
+import koro/dotmatrix/queue { Queue, Refused }
+import koro/dotmatrix/simulator { Simulator }
+
+fn main() {
+  var queue = Queue.open(grants.writable("receipts"))
+  if queue.list().first_where(form => form.status is :spoiled) is some(form) {
+    Console.print("Void the last copy of {form.name}, and press Enter.")
+    if io.read_stdin_line(100) is none { return }
+    queue.mark_voided(form.name)
+  }
+
+  tick = Bitmap.from_picture(["....#", "#..#.", ".##.."])
+  queue.add([Form { name: "Receipt 1", dots: tick }]) catch Refused.duplicate(_) {}
+
+  var driver = Driver.new()
+  with Printer = Simulator.new() { queue.print(edit driver) }
+  for form in queue.list() { Console.print("{form.name} is {form.status}") }
+}
+```
+
+demo/clerk.stet is the clerk's whole routine, with faults and the removal of old receipts. Build it
+with `stet build demo/clerk.stet -o tmp/clerk`, and run `tmp/clerk tmp/receipts 1042 1043`. When it
+waits for you, kill it with Ctrl-C, and run it again.
+
+| Call | What it does | How it's refused |
+|-|-|-|
+| `Queue.open(place, profile)` | Opens the queue, or makes an empty one in a missing or empty folder. The profile, which is optional, gives the largest form to accept. `close()` or dropping the queue lets the next opening in. | `QueueError`: `in_use`, `not_a_queue`, `damaged` |
+| `list()` | Gives each form's `name`, `voided` count and `status`, in the order added. A form is `waiting`, `spoiled` or `complete`. | |
+| `add(forms)` | Adds a whole batch with its dots, or none of it. | `TooLarge`, or else `Refused.duplicate` |
+| `print(edit driver)` | Prints the waiting forms as `driver.print` would, and fails with the same `Stopped`. | `Refused.spoiled`, or else `TooLarge` |
+| `mark_voided(name)` | Counts a spoiled form's copy as voided. The form waits again in its old place. | `Refused.not_spoiled` or `unknown` |
+| `remove(name)` | Removes a waiting or complete form, and frees its name. | `Refused.spoiled` or `unknown` |
+
+A spoiled copy may look blank or whole, and has to be voided anyway. Remove a complete form only when
+your program will never repeat its add, since that would print it again.
+
+If the disk fails, a call fails with the `QueueError` `not_saved` or `unreadable`. Nothing more goes
+to the printer, and the change was made in full or not at all. The queue has then closed itself, and
+every call fails with `closed`, so open it again and read its list.
+
+### What damage is noticed
+Every file with contents has a 64-bit checksum. Opening checks all of them, and printing checks each
+form's dots again before loading its paper. So a file that's changed, cut short, lengthened or missing
+is refused as `damaged`, and the folder is left as it is. There's no repair. The limits are these:
+- A change within eight bytes in a row is always noticed. A wider one is missed about once in 2^64
+  times. The checksum is no defense against someone who forges it.
+- An older copy of the whole folder is a valid queue, so restoring a backup can print forms again.
+  So can an older copy of dotmatrix.progress, if a form has only been started since.
+- A folder that's deleted, or emptied of all but dotmatrix.lock, is taken for a new queue.
+- Damage that's done while the queue is open is found when that form's turn comes, or else at the
+  next opening. Deleting dotmatrix.lock then could let a second program in.
+
+Other files in a queue's folder are left alone, unless they're named like its own, as 7.dots, 7.list
+and dotmatrix.draft are. The disk has to keep what it has synced, honor locks, and rename a file in
+one step. FAT and exFAT, as on most USB sticks, can lose a file if the power fails during a rename.
+
 ## Speed
 bench/main.stet times the driver alone. On one core, planning a full ledger page takes about 0.2 ms,
 and the largest form, filled with noise, takes 0.6 s. The driver holds one line's firings at a time.
+
+A queue saves a form's progress by replacing one file of about 35 bytes, however many forms are
+waiting. In test/long_queue.stet, a page of noise takes about 2 ms to read, plan and save, whether
+it's alone or one of 1,000. Adding those 1,000 takes 0.4 s, and opening them 25 ms. A slower disk
+takes longer, as printing a form waits for five syncs. Adding, voiding and removing rewrite the list
+of names, so remove old forms now and then.
 
 ## What's proved
 These hold for any forms, any profile, a fault at any command, and any number of calls of
@@ -90,6 +163,27 @@ Two more are about the parts.
 - **Travel.** Given a form's lines and the carriage's position, no other directions for those lines
   give less travel.
 
+These are about one call on an open queue. The first four hold at each command and each save, and so
+at whatever moment the computer stops.
+- **Order.** No pass is sent unless its form is saved as spoiled, and no eject unless it's saved as
+  complete. Nothing is saved for a form until its load is confirmed.
+- **No second copy.** Printing starts at the first form that isn't complete. Once a form has had a
+  pass, printing never saves it as waiting. Nothing is sent while a form is spoiled.
+- **Complete.** A form is only saved as complete once the dots that were read for it have each been
+  struck exactly once on a fresh sheet. Printing deletes its dots only after that.
+- **Failures.** Nothing is sent after a fault or a failure of the disk. Heat, recovery and the
+  carriage are as safe as they are without a queue.
+- **Reports.** A fault's report agrees with what's saved, and calls a form spoiled just if it was
+  sent a pass and isn't complete.
+- **Changes.** Printing loses no form. An add that succeeds puts the whole batch at the end, in one
+  save, and repeats no name. It's refused just for size or a repeat. A void or a removal that succeeds
+  changes only the named form, which was spoiled for a void, and wasn't for a removal.
+- **Saved dots.** The bytes for a form's dots read back as the same dots.
+
+Here "saved" means that spool/folder.stet said so. That its files survive a stop, and give each form
+its own dots again, is only tested. So the queue's two promises across stops, of no duplicate and no
+lost form, rest on those tests as well.
+
 ### Where the proofs stop
 They're about the commands that are sent, and take plan/model.stet's word for what a printer does
 with them. So a reviewer should read that file. It assumes that:
@@ -97,7 +191,7 @@ with them. So a reviewer should read that file. It assumes that:
 - nothing else sends the printer commands while the driver is in use, not even a second `Driver`
 - a printer that the driver hasn't seen yet is no hotter than its limit
 
-No real printer has been tried.
+No real printer has been tried, and no real power cut.
 
 ## What's only tested
 - Each form is ejected before the next is loaded, and no pass is blank.
@@ -107,6 +201,10 @@ No real printer has been tried.
   heat is no longer than it must be. The directions are chosen for the form's true margins and the
   carriage's true position. Nothing says that a form takes the least time that it could.
 - The reason that's given for refusing a picture, and what `Bitmap.picture` draws.
+- The queue's disk: that a change lasts and is whole, the lock, the noticing of damage, the deleting
+  of dots after a stop, and the cost of saving. Also that a queue sends the same commands as direct
+  printing and names the same form as too large, that `list` shows what's saved, and that a fair
+  void or removal isn't refused.
 - The simulator, whose tests break each of its rules in turn, and that it agrees with the model.
   That's only tried on the commands that the driver sends.
 
@@ -114,6 +212,10 @@ The tests compare the fast code with plain versions, and print generated forms o
 in the simulator, which checks every strike's place, time and heat, and shares no code with the
 model. They put a fault at every moment of a small batch, and check that a batch gives the same
 commands however it's divided among calls. test/largest.stet prints the largest form.
+
+stops.tests cuts the power of a simulated disk at each write, fails each of its calls, and stops the
+printer at each moment, and then judges the queue by the paper. It also compares generated work with a
+plain list, and races programs to open one queue. test/clerk.sh kills a real program on a real disk.
 
 A `Profile`'s ranges, the size given to `Bitmap.blank` and the bounds of `Bitmap.set` are checked at
 run time, and panic if they're broken.
