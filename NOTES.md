@@ -1,9 +1,11 @@
 # Notes
 
 ## Open questions
-- **How should a damaged queue be put right?** It's refused whole, even if just one form's dots are
-  harmed, and there's no repair. So the clerk has to set the folder aside, and work out from the
-  paper which forms to add to a new queue. A call that only lists a damaged queue would help there.
+- **Should an urgent form print while another is spoiled?** It can be put ahead of the spoiled one,
+  but printing is still refused until that copy is voided. So the customer waits for that much.
+- **Is it right that putting a form next never makes it wait again?** The ticket says that the form
+  "waits there", but for a complete or spoiled form that would break rule 7. So a complete one is
+  refused, and a spoiled one moves but stays spoiled.
 
 ## Rules that must always hold
 1. Every dot that I ask for on a completed form is struck exactly once, and no other dot is.
@@ -17,6 +19,10 @@
    them, and one that was listed as complete is never printed again.
 8. A form that was added to the queue is never lost, and is listed as complete only if every dot of
    it was struck exactly once on one sheet.
+9. Putting a form next never changes the order of the other forms among themselves, or any form's
+   dots or count of voided copies.
+10. A move that's reported as made survives a stop, and one that a stop cuts short is made in full or
+    not at all.
 
 ## Other rules
 - Heat is one figure for the whole head, which sheds it at a steady rate. Time between calls, and
@@ -42,7 +48,8 @@
 ### The queue
 A stop is the computer halting at any moment, with no warning.
 - A queue has a folder to itself. The first opening makes it, or takes over an empty one. Anything
-  else at that place is refused and left as it is, and so is a damaged queue.
+  else at that place is refused and left as it is. So is a damaged queue, whole, with no repair and
+  no list.
 - While a queue is open, a second opening is refused, from any program. A stop never leaves it locked.
 - A batch is added whole or not at all. It's refused for its first form that's too large, or else
   for its first whose name is exactly that of one in the queue, or of an earlier one in the batch.
@@ -51,9 +58,13 @@ A stop is the computer halting at any moment, with no warning.
 - A form is saved as spoiled once its load is confirmed, and as complete after its last pass is
   confirmed and before it's ejected. So a stop between the load and the first pass spoils it. A fault
   there doesn't, since the driver knows that it sent no pass. A form with no dots is never spoiled.
-- While a form is spoiled, printing is refused, even if another is too large. Forms can still be
-  added, and others removed.
-- Only a spoiled form can be marked voided. That adds one to its count, and it waits in its old place.
+- A form that's put next goes behind the complete forms and ahead of all the rest, even one that's
+  spoiled or was put next before. The list, printing, reports and refusals all follow that order.
+  Nothing is sent to the printer, and no form's status changes. A complete form is refused.
+- Putting next the first form that isn't complete succeeds and saves nothing, even if it's spoiled.
+- While a form is spoiled, printing is refused, even if another is too large or is ahead of it. Forms
+  can still be added or put next, and others removed.
+- Only a spoiled form can be marked voided. That adds one to its count, and it waits where it's listed.
 - Only a waiting or complete form can be removed. That frees its name, and forgets its count.
 - A change that's reported as made survives a stop, and one that's cut short is made in full or not
   at all. If saving fails, or a form's dots can't be read back, nothing more goes to the printer, and
