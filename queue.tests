@@ -1,3 +1,4 @@
+import codec
 import grants
 import sim
 import system { FakeDisk }
@@ -14,6 +15,16 @@ fn open() -> Queue { Queue.open(grants.writable("queue")) }
 fn forms(names: Str) -> List<Form> {
   dots = Bitmap.from_picture(["#", "", "", "", "", "", "", "", "", "#"])
   names.words().map(name => Form { name, dots })
+}
+
+// These can be told apart on paper, as A's dots are in column 0, B's in column 1, and so on. All
+// but A need a move between their load and their first pass.
+fn lettered(names: Str) -> List<Form> {
+  names.words().map(name => {
+    var dots = Bitmap.blank(4, 10)
+    for row in [0, 9] { dots.set(name[0] - 'A', row) }
+    Form { name, dots }
+  })
 }
 
 fn wide() -> Form { Form { name: "W", dots: Bitmap.blank(961, 1) } }
@@ -79,6 +90,15 @@ fn Desk.print(edit self, edit queue: Queue, trouble: (Int, Trouble)? = none) -> 
   var driver = Driver.new()
   with Printer = edit self { queue.print(edit driver) } catch problem { return "{problem}" }
   "done"
+}
+
+// Gives each sheet's letter, or a ? unless it has just the dots of one lettered form.
+fn Desk.sheets(self) -> Text {
+  known = lettered("A B C D")
+  @simulator.sheets
+    .map(sheet => known.first_where(form => struck_dots(form.dots) == struck_dots(sheet))?.name)
+    .map(name => name else "?")
+    .join(" ")
 }
 
 test "the first opening makes an empty queue, in a new folder or an empty one" {
@@ -397,4 +417,37 @@ test "saving a form's progress is the same work with 1,000 forms waiting as with
 
   // The list's number takes two more bytes, in each of the two saves.
   expect work[0].2 > 0 and work[1] == (work[0].0, work[0].1, work[0].2 + 4)
+}
+
+// The first release wrote these files for A, B and C, and then printed A and voided a copy of B.
+fn write_first_release_queue(progress: Str) {
+  list = "81abeda305df30ff6e51e21bef98fb41410a0082766b87ab011f75d50a072402cc570441420a0182766b87ab"
+    + "021f1bb79ce7bd9b0bb00441430a0082766b87ab031f426dbe89a5075ced04"
+  files = [
+    ("dotmatrix.lock", ""),
+    ("dotmatrix.progress", progress),
+    ("5.list", list[..]),
+    ("2.dots", "83ff6e3df698fb0a4a0200000000000000000204"),
+    ("3.dots", "83ff6e3df698fb0a4a0400000000000000000404"),
+  ]
+  for (name, hex) in files {
+    Fs.write_file("queue/{name}", codec.from_hex(hex) else panic("these are all hex"))
+  }
+}
+
+test "a queue that the first release saved still opens and prints" {
+  write_first_release_queue(
+    "827a544e8582766b87ab051f1bfeff927b37470a826675b57b0100a78ab41ce485b1a8"
+  )
+  var queue = open(), desk = Desk {}
+  expect shown(queue) == "A complete, B waiting (1 voided), C waiting"
+  expect desk.print(edit queue) == "done" and desk.sheets() == "B C"
+  expect shown(after_stop(queue)) == "A complete, B complete (1 voided), C complete"
+}
+
+test "a form that the first release saved as spoiled is still spoiled" {
+  write_first_release_queue(
+    "827a544e8582766b87ab051f1bfeff927b37470a826675b57b0101c8d5131f5ac99f1b"
+  )
+  expect shown(open()) == "A complete, B spoiled (1 voided), C waiting"
 }
