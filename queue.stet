@@ -144,7 +144,7 @@ pub fn Queue.print(edit self, edit driver: Driver) fails TooLarge | Stopped | Re
   claim if succeeds { @folder.progress.completed == @folder.entries.size }
 
   // Nothing is sent while a form is spoiled, or once saving or the printer has failed.
-  claim if start.is_next_spoiled or not (old @folder).is_open() {
+  claim if start.spoiled is not none or not (old @folder).is_open() {
     fails and Printer.run never called
   }
 
@@ -153,7 +153,7 @@ pub fn Queue.print(edit self, edit driver: Driver) fails TooLarge | Stopped | Re
 
   // Printing is only refused for a spoiled form, which it names.
   claim if fails Refused(refused) {
-    start.is_next_spoiled and refused == :spoiled(@folder.entries[start.completed].name)
+    start.spoiled is some(at) and refused == :spoiled(@folder.entries[at].name)
   }
 
   // The report agrees with the list.
@@ -161,7 +161,7 @@ pub fn Queue.print(edit self, edit driver: Driver) fails TooLarge | Stopped | Re
     next = start.completed + stopped.completed
     is_what_went_wrong(stopped.fault)
       and @folder.progress.completed == next
-      and (stopped.reprint is :spoiled(_)) == @folder.progress.is_next_spoiled
+      and @folder.progress.spoiled == (if stopped.reprint is :spoiled(_) { next } else { none })
       and match stopped.reprint {
         :spoiled(name) | :unstarted(name) => @folder.entries.get(next)?.name == name
         :nothing => next == @folder.entries.size
@@ -170,7 +170,7 @@ pub fn Queue.print(edit self, edit driver: Driver) fails TooLarge | Stopped | Re
 
   @folder.check_open()
   first = @folder.progress.completed
-  if @folder.progress.is_next_spoiled { fail Refused.spoiled(@folder.entries[first].name) }
+  if @folder.progress.spoiled is some(at) { fail Refused.spoiled(@folder.entries[at].name) }
 
   // The driver's paper may be smaller than the one that the forms were added for.
   for at, entry in @folder.entries[first..] {
@@ -192,7 +192,7 @@ pub fn Queue.print(edit self, edit driver: Driver) fails TooLarge | Stopped | Re
 // The form is saved as spoiled for as long as a stop could leave it with some of its dots.
 fn Queue.print_next(edit self, edit driver: Driver) fails Fault | QueueError {
   spec next = old @folder.progress.completed
-  proved require @folder.progress.status_of(next) is :waiting
+  proved require @folder.progress.spoiled is none
   proved require next < @folder.entries.size
     and @folder.entries[next].width <= driver.profile().columns
   claim @folder.entries == old @folder.entries and driver.profile() == (old driver).profile()
@@ -203,7 +203,8 @@ fn Queue.print_next(edit self, edit driver: Driver) fails Fault | QueueError {
 
   // After a fault, the form is spoiled just if it was sent a pass and isn't complete.
   claim if fails Fault(_) {
-    @folder.progress.is_next_spoiled == (@folder.progress.completed == next and has_sent_pass())
+    @folder.progress.spoiled
+      == if @folder.progress.completed == next and has_sent_pass() { next } else { none }
   }
 
   // The rest hold at each call, and so at whatever moment the computer stops.
@@ -223,8 +224,8 @@ fn Queue.print_next(edit self, edit driver: Driver) fails Fault | QueueError {
   // waiting, and none is saved as complete without all its dots.
   claim before Folder.save_progress(_, saved) {
     Driver.load returned _ and match saved.status_of(next) {
-      :waiting => saved.completed == next and not has_sent_pass()
-      :spoiled => true
+      :waiting => saved == Progress { completed: next } and not has_sent_pass()
+      :spoiled => saved == Progress { completed: next, spoiled: next }
       :complete => saved == Progress { completed: next + 1 } and has_struck_dots_read()
     }
   }
@@ -244,7 +245,7 @@ fn Queue.print_next(edit self, edit driver: Driver) fails Fault | QueueError {
   dots = @folder.read_dots(entry)
   driver.load()
   if not dots.is_blank() {
-    @folder.save_progress(Progress { completed: at, is_next_spoiled: true })
+    @folder.save_progress(Progress { completed: at, spoiled: at })
     earlier_passes = driver.passes()
     driver.fill(dots) catch fault {
       if driver.passes() == earlier_passes { @folder.save_progress(Progress { completed: at }) }
@@ -281,28 +282,29 @@ spec fn has_struck_dots_read() -> Bool {
 
 // A fault's report is read from what was saved, so it always agrees with the list.
 fn Queue.reprint(self) -> Reprint {
+  if @folder.progress.spoiled is some(at) { return :spoiled(@folder.entries[at].name) }
   next = @folder.entries.get(@folder.progress.completed) else return :nothing
-  if @folder.progress.is_next_spoiled { :spoiled(next.name) } else { :unstarted(next.name) }
+  :unstarted(next.name)
 }
 
 // Records that the clerk has voided a form's spoiled copy. The form waits again in its old place.
 pub fn Queue.mark_voided(edit self, name: Str) fails Refused | QueueError uses files {
   // Only the spoiled form is voided, and nothing else changes.
   spec earlier = old @folder.entries
-  spec next = old @folder.progress.completed
+  spec start = old @folder.progress
   claim if succeeds {
-    old @folder.progress.is_next_spoiled
-      and earlier[next].name == name
-      and @folder.progress == Progress { completed: next }
+    start.spoiled is some(at)
+      and earlier[at].name == name
+      and @folder.progress == Progress { completed: start.completed }
       and @folder.entries
-        == earlier.with_item_at(next, Entry { ..earlier[next], voided: earlier[next].voided + 1 })
+        == earlier.with_item_at(at, Entry { ..earlier[at], voided: earlier[at].voided + 1 })
   }
 
   at = @position_of(name)
   if @folder.progress.status_of(at) is not :spoiled { fail Refused.not_spoiled(name) }
   var entries = copy @folder.entries
   entries[at].voided += 1
-  @folder.save_list(entries, Progress { completed: at })
+  @folder.save_list(entries, Progress { ..@folder.progress, spoiled: none })
 }
 
 // Removes a waiting or complete form, which frees its name.
@@ -323,18 +325,12 @@ pub fn Queue.remove(edit self, name: Str) fails Refused | QueueError uses files 
   }
 
   at = @position_of(name)
-  progress = @folder.progress
+  status = @folder.progress.status_of(at)
+  if status is :spoiled { fail Refused.spoiled(name) }
   var entries = copy @folder.entries
   removed = entries.remove(at)
-  match progress.status_of(at) {
-    :spoiled => fail Refused.spoiled(name)
-    :complete =>
-      @folder.save_list(entries, Progress { ..progress, completed: progress.completed - 1 })
-    :waiting => {
-      @folder.save_list(entries, progress)
-      @folder.delete_dots(removed.dots)
-    }
-  }
+  @folder.save_list(entries, @folder.progress.without(at))
+  if status is :waiting { @folder.delete_dots(removed.dots) }
 }
 
 fn Queue.position_of(self, name: Str) -> Size fails Refused | QueueError {

@@ -42,7 +42,8 @@ QueueError is Shown {
 }
 
 // What the progress file holds, before its checksum.
-data Root is Bytes { list: SavedFile, progress: Progress }
+data Root { list: SavedFile, progress: Progress }
+Root is Bytes { is_saved = true }
 
 data Entries is Bytes { entries: List<Entry> }
 
