@@ -19,7 +19,12 @@ pub type QueueError = folder.QueueError
 pub data QueuedForm { name: Text, voided: Size, status: Status }
 
 // Why a call changed nothing, with the name of the form. The queue is still open.
-pub type Refused = duplicate(Text) | spoiled(Text) | not_spoiled(Text) | unknown(Text)
+pub type Refused =
+  | duplicate(Text)
+  | spoiled(Text)
+  | not_spoiled(Text)
+  | unknown(Text)
+  | complete(Text)
 
 Refused is Shown {
   fn text(self) -> Text {
@@ -28,6 +33,7 @@ Refused is Shown {
       :spoiled(name) => "{name} has a spoiled copy, which has to be voided first"
       :not_spoiled(name) => "{name} has no spoiled copy to void"
       :unknown(name) => "there's no form called {name} in the queue"
+      :complete(name) => "{name} is complete, so it won't be printed again"
     }
   }
 }
@@ -44,7 +50,7 @@ pub fn Queue.open(take place: Writable, profile: Profile = Profile {}) -> Queue 
 
 pub fn Queue.close(take self) {}
 
-// Returns the forms in the order that they were added.
+// Returns the complete forms, and then the rest in the order that they'll be printed.
 pub fn Queue.list(self) -> List<QueuedForm> fails QueueError {
   @folder.check_open()
   List.filled_by(@folder.entries.size, at => {
@@ -287,7 +293,7 @@ fn Queue.reprint(self) -> Reprint {
   :unstarted(next.name)
 }
 
-// Records that the clerk has voided a form's spoiled copy. The form waits again in its old place.
+// Records that the clerk has voided a form's spoiled copy. The form waits again where it is.
 pub fn Queue.mark_voided(edit self, name: Str) fails Refused | QueueError uses files {
   // Only the spoiled form is voided, and nothing else changes.
   spec earlier = old @folder.entries
@@ -305,6 +311,19 @@ pub fn Queue.mark_voided(edit self, name: Str) fails Refused | QueueError uses f
   var entries = copy @folder.entries
   entries[at].voided += 1
   @folder.save_list(entries, Progress { ..@folder.progress, spoiled: none })
+}
+
+// Moves a form ahead of every other that's still to be printed. This changes no form's status,
+// since a complete or spoiled one that waited again would get a second copy.
+pub fn Queue.put_next(edit self, name: Str) fails Refused | QueueError uses files {
+  at = @position_of(name)
+  next = @folder.progress.completed
+  if at < next { fail Refused.complete(name) }
+  if at == next { return }
+  var entries = copy @folder.entries
+  urgent = entries.remove(at)
+  entries.insert(next, urgent)
+  @folder.save_list(entries, @folder.progress.with_next(at))
 }
 
 // Removes a waiting or complete form, which frees its name.

@@ -92,9 +92,9 @@ fn Desk.print(edit self, edit queue: Queue, trouble: (Int, Trouble)? = none) -> 
   "done"
 }
 
-// Gives each sheet's letter, or a ? unless it has just the dots of one lettered form.
+// Gives the letter of the form that each sheet is a whole copy of, a - if it's blank, or else a ?.
 fn Desk.sheets(self) -> Text {
-  known = lettered("A B C D")
+  known = lettered("A B C D") + [Form { name: "-", dots: Bitmap.blank(0, 0) }]
   @simulator.sheets
     .map(sheet => known.first_where(form => struck_dots(form.dots) == struck_dots(sheet))?.name)
     .map(name => name else "?")
@@ -402,6 +402,132 @@ test "removing the last waiting form leaves no dots, and forgets its voided copi
   expect shown(queue) == "A complete, B waiting"
 }
 
+test "a form that's put next is printed first, as it would be without a queue" {
+  var queue = queue_of(lettered("A B C")), driver = Driver.new()
+  var queued = Recorder {}, direct = Recorder {}
+  with Printer = edit queued { queue.put_next("C") }
+  expect queued.sent.is_empty() and shown(queue) == "C waiting, A waiting, B waiting"
+
+  with Printer = edit queued { queue.print(edit driver) }
+  driver = Driver.new()
+  with Printer = edit direct { driver.print(lettered("C A B")) }
+  expect queued.sent == direct.sent
+  expect shown(queue) == "C complete, A complete, B complete" and dots_files().is_empty()
+}
+
+test "the form that was put next last goes first, and new forms still go at the end" {
+  var queue = queue_of(lettered("A B C"))
+  queue.put_next("C")
+  queue.put_next("B")
+  expect shown(queue) == "B waiting, C waiting, A waiting"
+
+  changes = Fs.changes_tried
+  queue.put_next("B")
+  expect shown(queue) == "B waiting, C waiting, A waiting" and Fs.changes_tried == changes
+  queue.add(lettered("D"))
+  expect shown(queue) == "B waiting, C waiting, A waiting, D waiting"
+}
+
+test "a form that's put next goes behind the complete ones, and a report names it" {
+  var queue = queue_of(lettered("A B C")), desk = Desk {}
+  _ = desk.print(edit queue, (6, :paper_out))
+  expect desk.sent.last() == "load"
+  queue.add(lettered("D"))
+  queue.put_next("D")
+  expect shown(queue) == "A complete, D waiting, B waiting, C waiting"
+  expect desk.print(edit queue, (1, :power_dip))
+    == "the power dipped: nothing is spoiled, so print again from D"
+
+  // In the simulator, each load that failed has used up a sheet.
+  expect desk.print(edit queue) == "done" and desk.sheets() == "A - - D B C"
+}
+
+test "a form keeps its count of voided copies, whether it's put next or passed" {
+  var queue = queue_of(lettered("A B C")), desk = Desk {}
+  _ = desk.print(edit queue, (2, :paper_out))
+  queue.mark_voided("A")
+  queue.put_next("C")
+  expect shown(queue) == "C waiting, A waiting (1 voided), B waiting"
+  queue.put_next("A")
+  expect shown(queue) == "A waiting (1 voided), C waiting, B waiting"
+}
+
+test "only a name that's exactly one in the queue can be put next" {
+  var queue = queue_of(lettered("A B C"))
+  name = each("D", "c", "C ", "")
+  expect queue.put_next(name) fails Refused.unknown(refused) and refused == name
+  expect shown(queue) == "A waiting, B waiting, C waiting"
+}
+
+test "a move that can't be saved closes the queue, and isn't made" {
+  var queue = queue_of(lettered("A B C"))
+  Fs.fullness = :full
+  expect queue.put_next("C") fails QueueError.not_saved(_)
+  Fs.fullness = :not_full
+  expect queue.put_next(each("A", "C", "D")) fails QueueError.closed
+  expect shown(open()) == "A waiting, B waiting, C waiting"
+}
+
+test "a complete form can't be put next" {
+  var queue = queue_of(lettered("A B C")), desk = Desk {}
+  _ = desk.print(edit queue, each(some((6, Trouble.paper_out)), (8, :paper_out), none))
+  (listed, before) = (queue.list(), copy Fs.files)
+  expect queue.put_next("A") fails Refused.complete("A")
+  expect queue.list() == listed and Fs.files == before
+  expect "{Refused.complete("A")}" == "A is complete, so it won't be printed again"
+}
+
+// A is complete, B is spoiled, and C and D are waiting.
+fn Desk.spoil_b(edit self) -> Queue {
+  var queue = queue_of(lettered("A B C D"))
+  _ = @print(edit queue, (10, :paper_out))
+  queue
+}
+
+test "a spoiled form that's passed is still spoiled, and has to be voided before any is printed" {
+  var desk = Desk {}, queue = desk.spoil_b()
+  queue.put_next("D")
+  queue = after_stop(queue)
+  expect shown(queue) == "A complete, D waiting, B spoiled, C waiting"
+  expect desk.print(edit queue) == "B has a spoiled copy, which has to be voided first"
+  expect desk.sent.is_empty()
+  expect queue.mark_voided("D") fails Refused.not_spoiled("D")
+  expect queue.remove("B") fails Refused.spoiled("B")
+
+  queue.mark_voided("B")
+  expect shown(queue) == "A complete, D waiting, B waiting (1 voided), C waiting"
+  expect desk.print(edit queue) == "done" and desk.sheets() == "A ? D B C"
+}
+
+test "a spoiled form that's put next is still spoiled" {
+  var desk = Desk {}, queue = desk.spoil_b()
+  if each(false, true) { queue.put_next("C") }
+  queue.put_next("B")
+  expect shown(after_stop(queue)) == "A complete, B spoiled, C waiting, D waiting"
+}
+
+test "removing a form from either side of a spoiled one that was passed leaves it spoiled" {
+  (name, expected) = each(
+    ("A", "D waiting, B spoiled, C waiting"),
+    ("D", "A complete, B spoiled, C waiting"),
+    ("C", "A complete, D waiting, B spoiled"),
+  )
+
+  var desk = Desk {}, queue = desk.spoil_b()
+  queue.put_next("D")
+  queue.remove(name)
+  expect shown(after_stop(queue)) == expected
+}
+
+test "a refusal for size follows the new order" with Printer = Recorder {} {
+  var queue = Queue.open(grants.writable("queue"), Profile { columns: 961 })
+  var driver = Driver.new()
+  queue.add([Form { ..wide(), name: "V" }, wide()] + forms("A"))
+  queue.put_next("W")
+  queue.put_next("A")
+  expect queue.print(edit driver) fails TooLarge { at: 1, name: "W" }
+}
+
 test "saving a form's progress is the same work with 1,000 forms waiting as with one" {
   var queue = queue_of(forms("A")), desk = Desk {}
   var work = List<(Int, Int, Int)>()
@@ -449,5 +575,8 @@ test "a form that the first release saved as spoiled is still spoiled" {
   write_first_release_queue(
     "827a544e8582766b87ab051f1bfeff927b37470a826675b57b0101c8d5131f5ac99f1b"
   )
-  expect shown(open()) == "A complete, B spoiled (1 voided), C waiting"
+  var queue = open()
+  expect shown(queue) == "A complete, B spoiled (1 voided), C waiting"
+  queue.put_next("C")
+  expect shown(after_stop(queue)) == "A complete, C waiting, B spoiled (1 voided)"
 }
