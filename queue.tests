@@ -96,9 +96,15 @@ fn Desk.print(edit self, edit queue: Queue, trouble: (Int, Trouble)? = none) -> 
 fn Desk.sheets(self) -> Text {
   known = lettered("A B C D") + [Form { name: "-", dots: Bitmap.blank(0, 0) }]
   @simulator.sheets
-    .map(sheet => known.first_where(form => struck_dots(form.dots) == struck_dots(sheet))?.name)
-    .map(name => name else "?")
+    .map(sheet => known.first_where(form => is_copy_of(form, sheet))?.name else "?")
     .join(" ")
+}
+
+// This is much quicker than looking for the sheet's dots one by one.
+fn is_copy_of(form: Form, sheet: Bitmap) -> Bool {
+  var expected = Bitmap.blank(sheet.width, sheet.height)
+  for (column, row) in struck_dots(form.dots) { expected.set(column, row) }
+  sheet == expected
 }
 
 test "the first opening makes an empty queue, in a new folder or an empty one" {
@@ -457,6 +463,24 @@ test "only a name that's exactly one in the queue can be put next" {
   name = each("D", "c", "C ", "")
   expect queue.put_next(name) fails Refused.unknown(refused) and refused == name
   expect shown(queue) == "A waiting, B waiting, C waiting"
+}
+
+// The first moment is before the move and the last is past its end, so none is missed.
+test "a stop at any moment of a move leaves it whole or undone, and each form with its own dots" {
+  var queue = queue_of(lettered("A B C")), desk = Desk {}, was_made = true
+  moment = each(0..=16)
+  (Fs.power_loss_after, Fs.garbles_torn_writes) = (moment, true)
+  queue.put_next("C") catch QueueError(_) { was_made = false }
+  if moment is 0 | 16 { expect was_made == (moment == 16) }
+  queue.close()
+  Disk.restart(each(0..32))
+  Fs.power_loss_after = -1
+
+  queue = open()
+  order = queue.list().map(form => form.name).join(" ")
+  expect order == "C A B" or order == "A B C" and not was_made
+  expect queue.list().all(form => form.status is :waiting and form.voided == 0)
+  expect desk.print(edit queue) == "done" and desk.sheets() == order
 }
 
 test "a move that can't be saved closes the queue, and isn't made" {

@@ -158,7 +158,7 @@ test "nor does a stop or a fault at any moment of the printing" {
 }
 
 type Name = a | b | c | d
-type Action = add(Name, Name?) | print | void | remove(Name) | reopen
+type Action = add(Name, Name?) | print | void | remove(Name) | put_next(Name) | reopen
 
 data Step { action: Action, mishap: Mishap, seed: u8 }
 
@@ -192,6 +192,11 @@ fn changed(list: [QueuedForm], action: Action) -> List<QueuedForm>? {
       }
 
       list.filter(form => form.name != name.name)
+    }
+    :put_next(name) => {
+      urgent = try list.first_where(form => form.name == name.name and form.status is not :complete)
+      rest = list.filter(form => form.status is not :complete and form.name != name.name)
+      list.filter(form => form.status is :complete) + [urgent] + rest
     }
     :reopen => copy list
   }
@@ -237,6 +242,7 @@ fn follow(steps: [Step]) {
           current.mark_voided(name else "a")
         }
         :remove(name) => current.remove(name.name)
+        :put_next(name) => current.put_next(name.name)
         :reopen => {}
       }
     } catch problem {
@@ -292,6 +298,31 @@ test "a mishap at any moment of a void, a removal or an opening leaves it whole 
     Step { action: :void, mishap: :nothing, seed: 0 },
     Step { action: :print, mishap: :stop_at_disk(255), seed: 0 },
   ])
+}
+
+// Then a is complete, b is spoiled, and c and d are waiting.
+fn steps_that_spoil_b() -> List<Step> {
+  [smoothly(:add(:a, :b)), smoothly(:add(:c, :d))]
+    + [Step { action: :print, mishap: :stop_at_printer(20), seed: 0 }]
+}
+
+fn smoothly(action: Action) -> Step { Step { action, mishap: :nothing, seed: 0 } }
+
+test "so does one at any moment of a move past a spoiled form, or of that form's own move" {
+  moment = u8(each(0..40))
+  mishap = each(Mishap.stop_at_disk(moment), :disk_error(moment))
+  move = Step { action: :put_next(each(Name.b, :c)), mishap, seed: each(0, 1, 2) }
+  follow(steps_that_spoil_b() + [smoothly(:put_next(:d)), move, smoothly(:void), smoothly(:print)])
+}
+
+test "any three moves or removals around a spoiled form agree with the list and the paper" {
+  var steps = steps_that_spoil_b()
+  for _ in 0..3 {
+    name = each(Name.all)
+    steps.push(smoothly(each(Action.put_next(name), :remove(name))))
+  }
+
+  follow(steps + [smoothly(:print), smoothly(:void), smoothly(:print)])
 }
 
 // Opens the queue and adds a form, waiting for as long as another program has it open.

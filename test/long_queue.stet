@@ -24,7 +24,7 @@ type WrongResult { title: Text }
 
 WrongResult is Shown {
   fn text(self) -> Text {
-    "{@title}: a dot was lost, a form isn't complete, or dots were kept"
+    "{@title}: a dot was lost, a form is out of order or isn't complete, or dots were kept"
   }
 }
 
@@ -43,17 +43,22 @@ fn print_noise(folder: Path, title: Str, profile: Profile, count: Size) {
   added = Clock.monotonic()
   queue = Queue.open(grants.writable(folder), profile)
   opened = Clock.monotonic()
+  urgent = forms[count - 1].name
+  queue.put_next(urgent)
+  moved = Clock.monotonic()
   var driver = Driver.new(profile), counter = Counter {}
   with Printer = edit counter { queue.print(edit driver) }
   printed = Clock.monotonic()
 
   is_right = counter.strikes == dots
     and queue.list().count(form => form.status is :complete) == count
+    and queue.list()[0].name == urgent
     and not io.list_names(folder).any(name => name.ends_with(".dots"))
   if not is_right { fail WrongResult { title } }
   Console.print(
     "{title}: added in {(added - started).ms()} ms, opened in {(opened - added).ms()} ms, "
-      + "and printed in {(printed - opened).micros() / count} us for each form"
+      + "the last put next in {(moved - opened).micros()} us, "
+      + "and printed in {(printed - moved).micros() / count} us for each form"
   )
 }
 
