@@ -316,6 +316,45 @@ pub fn Queue.mark_voided(edit self, name: Str) fails Refused | QueueError uses f
 // Moves a form ahead of every other that's still to be printed. This changes no form's status,
 // since a complete or spoiled one that waited again would get a second copy.
 pub fn Queue.put_next(edit self, name: Str) fails Refused | QueueError uses files {
+  // The named form goes just behind the complete ones. The others keep their order, and every form
+  // keeps its dots, its count and its status.
+  spec earlier = old @folder.entries
+  spec start = old @folder.progress
+  spec first = start.completed
+  claim if succeeds {
+    any at, entry in earlier {
+      entry.name == name
+        and at >= first
+        and @folder.entries == earlier[..first] + [entry] + earlier[first..at] + earlier[at + 1..]
+        and every was in 0..earlier.size {
+          now = if was == at { first } else if first <= was < at { was + 1 } else { was }
+          @folder.progress.status_of(now) == start.status_of(was)
+        }
+    }
+  }
+
+  // No form can get a second copy: one that's complete or spoiled is still so, wherever it is now.
+  claim if succeeds {
+    @folder.progress.completed == first
+      and @folder.entries[..first] == earlier[..first]
+      and if start.spoiled is some(was) {
+        @folder.progress.spoiled is some(now) and @folder.entries[now] == earlier[was]
+      }
+  }
+
+  // It's made in one save, which is the only use of the disk. A refusal saves nothing, and nor does
+  // a form that's already next.
+  claim never uses files except [Folder.save_list]
+  claim Folder.save_list.calls.size <= 1
+  claim if fails Refused(_) or earlier.get(first)?.name == name { Folder.save_list never called }
+
+  // A form that's still to be printed is moved, unless the disk fails.
+  claim if fails QueueError(_) { not (old @folder).is_open() or Folder.save_list failed _ }
+  claim if fails Refused(refused) {
+    refused == :unknown(name) and not is_taken(name, earlier, [])
+      or refused == :complete(name) and is_taken(name, earlier[..first], [])
+  }
+
   at = @position_of(name)
   next = @folder.progress.completed
   if at < next { fail Refused.complete(name) }
