@@ -96,23 +96,37 @@ waits for you, kill it with Ctrl-C, and run it again.
 | Call | What it does | How it's refused |
 |-|-|-|
 | `Queue.open(place, profile)` | Opens the queue, or makes an empty one in a missing or empty folder. The profile, which is optional, gives the largest form to accept. `close()` or dropping the queue lets the next opening in. | `QueueError`: `in_use`, `not_a_queue`, `damaged` |
-| `list()` | Gives each form's `name`, `voided` count and `status`, in the order added. A form is `waiting`, `spoiled` or `complete`. | |
-| `add(forms)` | Adds a whole batch with its dots, or none of it. | `TooLarge`, or else `Refused.duplicate` |
+| `list()` | Gives each form's `name`, `voided` count and `status`. The complete forms come first, and then the rest in the order that they'll be printed. A form is `waiting`, `spoiled` or `complete`. | |
+| `add(forms)` | Adds a whole batch at the end with its dots, or none of it. | `TooLarge`, or else `Refused.duplicate` |
+| `put_next(name)` | Moves a form ahead of every other that's still to be printed. It keeps its dots, its `voided` count and its status. Nothing is sent to the printer, and if the form is already next, nothing changes. | `Refused.complete` or `unknown` |
 | `print(edit driver)` | Prints the waiting forms as `driver.print` would, and fails with the same `Stopped`. | `Refused.spoiled`, or else `TooLarge` |
-| `mark_voided(name)` | Counts a spoiled form's copy as voided. The form waits again in its old place. | `Refused.not_spoiled` or `unknown` |
+| `mark_voided(name)` | Counts a spoiled form's copy as voided. The form waits again where it's listed. | `Refused.not_spoiled` or `unknown` |
 | `remove(name)` | Removes a waiting or complete form, and frees its name. | `Refused.spoiled` or `unknown` |
 
 A spoiled copy may look blank or whole, and has to be voided anyway. Remove a complete form only when
 your program will never repeat its add, since that would print it again.
 
+For an urgent receipt, `add` it, `put_next` its name, and `print`. If two forms are put next in turn,
+the later one goes first. A spoiled form stays spoiled whether it's passed or put next, and nothing
+is printed until it's voided, not even a form that's ahead of it.
+
 If the disk fails, a call fails with the `QueueError` `not_saved` or `unreadable`. Nothing more goes
 to the printer, and the change was made in full or not at all. The queue has then closed itself, and
 every call fails with `closed`, so open it again and read its list.
 
+A queue that was saved by a release without `put_next` still opens. Don't go back to such a release,
+since it would refuse a queue that this one has saved as `damaged`.
+
+### If the queue is damaged
+A damaged queue is refused whole. There's no repair, and no way to list it. The clerk should:
+1. Set the folder aside, by moving or renaming it.
+2. Check the paper, to see which forms came out whole. Void any copy that didn't.
+3. Open a new queue, and add what's still due.
+
 ### What damage is noticed
 Every file with contents has a 64-bit checksum. Opening checks all of them, and printing checks each
 form's dots again before loading its paper. So a file that's changed, cut short, lengthened or missing
-is refused as `damaged`, and the folder is left as it is. There's no repair. The limits are these:
+is refused as `damaged`, and the folder is left as it is. The limits are these:
 - A change within eight bytes in a row is always noticed. A wider one is missed about once in 2^64
   times. The checksum is no defense against someone who forges it.
 - An older copy of the whole folder is a valid queue, so restoring a backup can print forms again.
@@ -129,11 +143,12 @@ one step. FAT and exFAT, as on most USB sticks, can lose a file if the power fai
 bench/main.stet times the driver alone. On one core, planning a full ledger page takes about 0.2 ms,
 and the largest form, filled with noise, takes 0.6 s. The driver holds one line's firings at a time.
 
-A queue saves a form's progress by replacing one file of about 35 bytes, however many forms are
+A queue saves a form's progress by replacing one file of under 50 bytes, however many forms are
 waiting. In test/long_queue.stet, a page of noise takes about 2 ms to read, plan and save, whether
 it's alone or one of 1,000. Adding those 1,000 takes 0.4 s, and opening them 25 ms. A slower disk
-takes longer, as printing a form waits for five syncs. Adding, voiding and removing rewrite the list
-of names, so remove old forms now and then.
+takes longer, as printing a form waits for five syncs. Adding, voiding, removing and putting a form
+next rewrite the list of names, so remove old forms now and then. Putting the last of those 1,000
+next takes about 5 ms.
 
 ## What's proved
 These hold for any forms, any profile, a fault at any command, and any number of calls of
@@ -178,11 +193,17 @@ at whatever moment the computer stops.
 - **Changes.** Printing loses no form. An add that succeeds puts the whole batch at the end, in one
   save, and repeats no name. It's refused just for size or a repeat. A void or a removal that succeeds
   changes only the named form, which was spoiled for a void, and wasn't for a removal.
+- **Putting a form next.** When it succeeds, the named form is just behind the complete ones, and the
+  others are in the order that they were. Every form keeps its status, its count of voided copies
+  and its file of dots, so none that's complete or spoiled is freed for a second copy. It takes one
+  save at most, and none if the form is already next. Only an unknown name or a complete form is
+  refused, and then nothing is saved. Nothing is sent to the printer.
 - **Saved dots.** The bytes for a form's dots read back as the same dots.
 
 Here "saved" means that spool/folder.stet said so. That its files survive a stop, and give each form
 its own dots again, is only tested. So the queue's two promises across stops, of no duplicate and no
-lost form, rest on those tests as well.
+lost form, rest on those tests as well. So does the promise that a move survives a stop, and is
+made in full or not at all.
 
 ### Where the proofs stop
 They're about the commands that are sent, and take plan/model.stet's word for what a printer does
@@ -205,6 +226,7 @@ No real printer has been tried, and no real power cut.
   of dots after a stop, and the cost of saving. Also that a queue sends the same commands as direct
   printing and names the same form as too large, that `list` shows what's saved, and that a fair
   void or removal isn't refused.
+- That a queue from an earlier release opens with the same forms and statuses.
 - The simulator, whose tests break each of its rules in turn, and that it agrees with the model.
   That's only tried on the commands that the driver sends.
 
