@@ -175,35 +175,38 @@ Two more are about the parts.
 - **Bitmaps.** A bitmap that `blank`, `set`, `from_picture` or `from_packed` gives you has just the
   dots that you asked for, and `has_dot` reports them. The two readers never panic, give a bitmap
   of the picture's own size, and refuse just what's malformed or beyond the printer's counters.
-- **Travel.** Given a form's lines and the carriage's position, no other directions for those lines
-  give less travel.
+- **Travel.** The directions that are chosen for a form's lines give the least travel. That the
+  choice is given the true margins and carriage position, and is then followed, is only tested.
 
 These are about one call on an open queue. The first four hold at each command and each save, and so
 at whatever moment the computer stops.
 - **Order.** No pass is sent unless its form is saved as spoiled, and no eject unless it's saved as
-  complete. Nothing is saved for a form until its load is confirmed.
-- **No second copy.** Printing starts at the first form that isn't complete. Once a form has had a
-  pass, printing never saves it as waiting. Nothing is sent while a form is spoiled.
-- **Complete.** A form is only saved as complete once the dots that were read for it have each been
-  struck exactly once on a fresh sheet. Printing deletes its dots only after that.
+  complete. Printing saves nothing for a form until its load is confirmed.
+- **No second copy.** Printing starts at the first form that isn't complete, and sends nothing if
+  any form is already spoiled. Once a form has had a pass, printing never saves it as waiting.
+- **Complete.** Printing only saves a form as complete once the dots that were read for it have each
+  been struck exactly once on a fresh sheet. It deletes the form's dots only after that.
 - **Failures.** Nothing is sent after a fault or a failure of the disk. Heat, recovery and the
   carriage are as safe as they are without a queue.
 - **Reports.** A fault's report agrees with what's saved, and calls a form spoiled just if it was
   sent a pass and isn't complete.
-- **Changes.** Printing loses no form. An add that succeeds puts the whole batch at the end, in one
-  save, and repeats no name. It's refused just for size or a repeat. A void or a removal that succeeds
-  changes only the named form, which was spoiled for a void, and wasn't for a removal.
+- **The list.** Printing takes no form off it. An add that succeeds lists the whole batch at the end,
+  in one save. An add is refused just when a form is too large or a name is repeated. A void or a
+  removal that succeeds changes only the named form's entry. Only a spoiled form can be voided, and a
+  spoiled form can't be removed.
 - **Putting a form next.** When it succeeds, the named form is just behind the complete ones, and the
   others are in the order that they were. Every form keeps its status, its count of voided copies
   and its file of dots, so none that's complete or spoiled is freed for a second copy. It takes one
   save at most, and none if the form is already next. Only an unknown name or a complete form is
   refused, and then nothing is saved. Nothing is sent to the printer.
-- **Saved dots.** The bytes for a form's dots read back as the same dots.
+- **Dots as bytes.** Turning a form's dots into bytes and back gives the same dots.
 
-Here "saved" means that spool/folder.stet said so. That its files survive a stop, and give each form
-its own dots again, is only tested. So the queue's two promises across stops, of no duplicate and no
-lost form, rest on those tests as well. So does the promise that a move survives a stop, and is
-made in full or not at all.
+The queue's main promises are that no form is lost or printed twice, and that a change or a move is
+made in full or not at all. They also rest on three things that are only tested:
+- What's saved survives a stop. Above, "saved" only means that spool/folder.stet said so.
+- Each form keeps its own dots: an add stores the right ones, a removal deletes no other form's, and
+  printing reads the right ones back.
+- An add, a void or a removal that's refused changes nothing.
 
 ### Where the proofs stop
 They're about the commands that are sent, and take plan/model.stet's word for what a printer does
@@ -212,6 +215,9 @@ with them. So a reviewer should read that file. It assumes that:
 - nothing else sends the printer commands while the driver is in use, not even a second `Driver`
 - a printer that the driver hasn't seen yet is no hotter than its limit
 
+The queue's promises also assume that its folder isn't moved or replaced while the queue is open. If
+it is, a form can be lost or printed twice with no warning, as REVIEWS.md shows.
+
 No real printer has been tried, and no real power cut.
 
 ## What's only tested
@@ -219,13 +225,13 @@ No real printer has been tried, and no real power cut.
 - The wording of a report.
 - The economy of the work. Blank rows and margins are skipped, and so is a gap when that saves time.
   Dots with no such gap between them go at the fastest pace that's safe for them all. A rest for
-  heat is no longer than it must be. The directions are chosen for the form's true margins and the
-  carriage's true position. Nothing says that a form takes the least time that it could.
+  heat is no longer than it must be. Nothing says that a form takes the least time that it could.
 - The reason that's given for refusing a picture, and what `Bitmap.picture` draws.
 - The queue's disk: that a change lasts and is whole, the lock, the noticing of damage, the deleting
   of dots after a stop, and the cost of saving. Also that a queue sends the same commands as direct
-  printing and names the same form as too large, that `list` shows what's saved, and that a fair
-  void or removal isn't refused.
+  printing, that it won't print a form that's too wide for the driver's paper, that `list` shows
+  what's saved, and that a fair void or removal isn't refused. It won't print a form that's too tall
+  either, but that has no test yet.
 - That a queue from an earlier release opens with the same forms and statuses.
 - The simulator, whose tests break each of its rules in turn, and that it agrees with the model.
   That's only tried on the commands that the driver sends.
