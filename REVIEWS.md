@@ -68,3 +68,73 @@ All through a separate caller, on a real disk.
 - Both programs in README.md, as an added package, and demo/clerk.stet with odd and repeated numbers.
 
 I tried no real printer, power cut or full disk.
+
+## 2027-01-07, second review, at c67443c
+The code is as it was at 795b3ed, so the two bugs above are still open. I looked where that review
+didn't.
+
+### Bugs, worst first
+
+**1. Canceling `Queue.print` can have a finished form printed again, and blames a sound disk.** A
+program cancels it with `tasks.cancel_when`, `tasks.limit_waits`, or `sockets.until_signal` and
+Ctrl-C. All three did this. Use a real disk and the usual printer, and add A and B from TICKET.md's
+cases. The `Printer` passes each command to the simulator, and takes 300 ms over one of them. Cancel
+after 200 ms.
+
+| The slow command | Its answer | The right report and list | Listed after opening again |
+|-|-|-|-|
+| A's last pass | `:done`, as it finishes the pass | "print again from B", and A is complete | A is **spoiled** |
+| B's move, before any pass of B | `:canceled` | "print again from B", and B is waiting | B is **spoiled** |
+
+In both, the call fails with `the queue couldn't be saved, and has to be opened again:
+"dotmatrix.draft": the system reported an error`, and the queue closes itself. Nothing is wrong with
+the disk. The clerk then has to void a whole receipt or a blank sheet, and the form is printed again.
+
+`Driver.print`, canceled at the same moments, gives the right report: "the printer didn't answer:
+nothing is spoiled, so print again from B". README.md says that the queue fails with the same
+`Stopped`. NOTES.md says that a canceled answer stops the batch as a power dip does, that a form whose
+passes were all confirmed is complete, and that a fault before the first pass spoils nothing. Rule 5
+says that a finished form is never asked for twice.
+
+A cancel during a load or an eject that's then confirmed also closes the queue, as `not_saved` or
+`unreadable`, though its list is right. No test cancels a queue's call.
+
+**2. An add can succeed and leave the whole queue damaged, if a longer file has its next name.** This
+is narrow, as the file has to arrive while the queue is open.
+1. Run `clerk old 1042 1043 1044 </dev/null`, which leaves 3.dots and 5.dots in `old`.
+2. A program opens a new queue `q`, adds A from TICKET.md's cases, and keeps the queue open.
+3. Run `cp old/*.dots q/`, as someone might who hopes to get back a set-aside queue's forms. No file
+   of `q`'s is replaced.
+4. The program adds B. That succeeds, and it lists A and B as waiting.
+5. It ends, and `q` is opened again.
+
+The right answer is A and B, waiting, by rule 8, or else a failed add and A alone. Instead the queue
+is refused whole: "3.dots is missing or has been changed". So both forms are lost. A 500-byte file
+named 4.list or dotmatrix.draft at step 3 does the same. README.md warns that files with such names
+aren't left alone, but not that they can cost the queue.
+
+### For the owner to decide
+- **A receipt can't be added or put next while the forty pages are printing.** `print` goes on until
+  every form is done, and a second opening is refused meanwhile. So a customer who arrives in those
+  fifteen minutes still waits. There's no call to stop after the present form. A cancel partway
+  through a page spoils it, so the only clean way is for the `Printer` to report a fault at a load.
+- **Clearing out old forms is slow,** since they can only be removed one at a time. Removing 1,000
+  complete forms took 5 s, 5,000 took 30 s, and 20,000 took 89 s. README.md only says to remove
+  them now and then.
+
+### What I tried, and found right
+All on a real disk, and mostly through a separate program that adds the package.
+- 1,425 runs of opening, adding, moving, printing and removing, with an error injected at each of
+  their file calls in turn: one I/O error, one interruption, or no space from then on. The queue
+  always opened again, each change was whole or undone, and the list agreed with the passes sent.
+- An add that hits the limit on a file's size partway through its list.
+- Canceling an add, a move and a removal every 7 ms on a slowed disk, and opening again at once. Each
+  was whole or undone. Canceling a print at each command never lost a form or left one waiting that
+  had been struck.
+- The order of a real run's writes, syncs and renames, from making nested folders to the first add.
+- Three full pages on 47 profiles, changing one figure at a time. Every sheet was right, and no
+  quicker motor, quicker pin or higher heat limit made a page slower.
+- The release before `put_next` refuses a queue that this one saved, as README.md says, and leaves it
+  as it is. `stet release` passes.
+
+I tried no real printer or power cut, and no second user account.
