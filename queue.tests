@@ -4,7 +4,7 @@ import sim
 import system { FakeDisk }
 import ./bitmap { Bitmap }
 import ./printer { Command, Printer }
-import ./samples { Figures, Recorder, Sketch, struck_dots }
+import ./samples { Figures, Recorder, Sketch, shown, struck_dots }
 import ./simulator { Simulator }
 
 with Fs, Disk, FileInfo, FileControl = FakeDisk.new()
@@ -33,14 +33,6 @@ fn queue_of(batch: [Form]) -> Queue {
   var queue = open()
   queue.add(batch)
   queue
-}
-
-fn shown(queue: Queue) -> Text {
-  queue.list()
-    .map(form => {
-      "{form.name} {form.status}" + if form.voided > 0 { " ({form.voided} voided)" } else { "" }
-    })
-    .join(", ")
 }
 
 // Halts the computer, which loses all that wasn't synced, and opens the queue again.
