@@ -1,11 +1,12 @@
 // Meddles with the folder of a queue that's open, as a person or another program might.
+import file_details
 import grants
 import io
 import system { FakeDisk }
-import ./dotmatrix { Bitmap, Driver, Form, Profile }
+import ./dotmatrix { Bitmap, Driver, Form, Profile, Stopped }
 import ./printer { Command, Printer }
-import ./queue { Queue, QueueError }
-import ./samples { shown, struck_dots }
+import ./queue { Queue, QueueError, Refused }
+import ./samples { Recorder, shown, struck_dots }
 import ./simulator { Simulator }
 
 with Fs, Disk, FileInfo, FileControl = FakeDisk.new()
@@ -48,39 +49,54 @@ fn print_all(edit queue: Queue) -> Text {
   sheets_of(simulator)
 }
 
-type Meddling = replace_with_copy
+type Meddling = move | delete | replace_with_empty | replace_with_copy | replace_with_links
 
 fn meddle(meddling: Meddling) {
-  match meddling {
-    :replace_with_copy => {
-      io.rename("q", "q.aside")
-      io.make_folders("q")
-      for name in io.list_names("q.aside") { io.copy_file("q.aside/{name}", "q/{name}") }
-    }
+  if meddling is :delete { return io.remove_tree("q") }
+  io.rename("q", "q.aside")
+  if meddling is not :move { io.make_folders("q") }
+  for name in io.list_names("q.aside") {
+    if meddling is :replace_with_copy { io.copy_file("q.aside/{name}", "q/{name}") }
+    if meddling is :replace_with_links { file_details.make_hard_link("q.aside/{name}", "q/{name}") }
   }
 }
 
-// During one of this printer's commands, someone meddles, and a second program prints what it can.
+// Someone meddles. Then a second program may open q, and add these forms and print all that it can.
+type Visit {
+  meddling: Meddling,
+  second_adds: List<Form>? = none,
+  has_added: Bool = false,
+  sheets: Text = "",
+  files_left: Map<Text, List<u8>> = Map(),
+}
+
+fn Visit.make(edit self) {
+  meddle(@meddling) catch cause { panic("{cause}") }
+  if @second_adds is some(forms) {
+    {
+      var second = open()
+      second.add(forms)
+      @has_added = true
+      @sheets = print_all(edit second)
+    } catch problem {
+      expect problem is QueueError.in_use | Refused.spoiled(_)
+    }
+  }
+
+  @files_left = Fs.files
+}
+
+// A printer that has the visit made during one of its commands.
 type Desk {
   at: Int,
-  meddling: Meddling,
+  visit: Visit,
   simulator: Simulator = Simulator.new(paper),
   sent: List<Text> = [],
-  second_sheets: Text = "",
 }
 
 Desk is Printer {
   fn run(edit self, command: Command) -> Printer.run {
-    if @sent.size == @at {
-      meddle(@meddling) catch cause { panic("{cause}") }
-      @second_sheets = {
-        var second = open()
-        print_all(edit second)
-      } catch _ {
-        ""
-      }
-    }
-
+    if @sent.size == @at { @visit.make() }
     @sent.push(if command is :pass(_) { "pass" } else { "{command}" })
     with Printer = edit @simulator { Printer.run(command) }
   }
@@ -118,8 +134,59 @@ test "nor to an empty folder in its place" {
 }
 
 test "a form isn't printed twice if a copy takes its folder's place during its load" {
-  var first = queue_of("A"), desk = Desk { at: 1, meddling: :replace_with_copy }
+  var first = queue_of("A")
+  var desk = Desk { at: 1, visit: Visit { meddling: :replace_with_copy, second_adds: [] } }
   expect desk.print(edit first) == was_moved and desk.sent == ["home", "load"]
-  expect sheets_of(desk.simulator) == "-" and desk.second_sheets == "0"
+  expect sheets_of(desk.simulator) == "-" and desk.visit.sheets == "0"
   expect shown(open()) == "A complete"
+}
+
+fn any_visit() -> Visit {
+  second_adds: List<Form>? = if each(false, true) { [form_in(3, "X")] } else { none }
+  Visit { meddling: each(Meddling.all), second_adds }
+}
+
+// The first program has changed no file since the visit and has closed, the second one's form is
+// still there, and no form has two sheets.
+fn Visit.check_unharmed(self, first: Queue, first_sheets: Str) {
+  expect Fs.files == @files_left and first.list() fails :closed
+  if @has_added { expect open().list().any(form => form.name == "X") }
+  expect @sheets.words().all(sheet => not first_sheets.words().has(sheet))
+}
+
+type Call = add | print | void | remove | put_next
+
+fn make(call: Call, edit queue: Queue) {
+  var driver = Driver.new(paper)
+  match call {
+    :add => queue.add([form_in(3, "Y")])
+    :print => queue.print(edit driver)
+    :void => queue.mark_voided("A")
+    :remove => queue.remove("B")
+    :put_next => queue.put_next("B")
+  }
+}
+
+test "after any meddling, any call that would change the queue fails and does no harm" {
+  var first = queue_of("A B C"), visit = any_visit(), call = each(Call.all)
+  var driver = Driver.new(paper), simulator = Simulator.new(paper)
+  if call is :void {
+    simulator.fail_after(5, :paper_out)
+    with Printer = edit simulator { expect first.print(edit driver) fails Stopped(_) }
+  }
+
+  visit.make()
+  with Printer = Recorder {} {
+    expect make(call, edit first) fails QueueError(problem) and "{problem}" == was_moved
+    expect Printer.sent.is_empty()
+  }
+
+  visit.check_unharmed(first, sheets_of(simulator))
+}
+
+test "after any meddling during any command, no other form is started and no harm is done" {
+  var first = queue_of("A B C"), desk = Desk { at: each(0..12), visit: any_visit() }
+  expect desk.print(edit first) == was_moved
+  expect desk.simulator.sheets.size == if desk.at <= 5 { 1 } else { 2 }
+  desk.visit.check_unharmed(first, sheets_of(desk.simulator))
 }
