@@ -23,6 +23,7 @@
    dots or count of voided copies.
 10. A move that's reported as made survives a stop, and one that a stop cuts short is made in full or
     not at all.
+11. Within README.md's limits, no form is lost or printed twice because its folder was moved.
 
 ## Other rules
 - Heat is one figure for the whole head, which sheds it at a steady rate. Time between calls, and
@@ -69,5 +70,7 @@ A stop is the computer halting at any moment, with no warning.
 - A change that's reported as made survives a stop, and one that's cut short is made in full or not
   at all. If saving fails, or a form's dots can't be read back, nothing more goes to the printer, and
   the queue closes itself. It then refuses every call, even for its list, and can be opened at once.
+- A call that has nothing to save or print, such as `list` or a refusal, doesn't notice that the
+  folder was moved, and answers from what the queue last saved.
 - Saving a form's progress takes no longer when more forms are waiting.
 - A form's dots are deleted when it's complete or removed, or after a stop, at the next opening.

@@ -114,6 +114,14 @@ If the disk fails, a call fails with the `QueueError` `not_saved` or `unreadable
 to the printer, and the change was made in full or not at all. The queue has then closed itself, and
 every call fails with `closed`, so open it again and read its list.
 
+If an open queue's folder is moved, replaced or deleted, the next call that would save something or
+start a form fails with `moved`, and the queue closes itself in the same way. The folder is left as
+a stop would leave it, so a form that was being struck is finished on paper, but listed as spoiled.
+The queue looks before and after each save, so it misses two things:
+- A move in the middle of a save. That call fails, but the rest of its save may go to whatever has
+  taken the folder's place. If that's another queue, it can be damaged, or lose or repeat a form.
+- A move that's undone before the queue next looks.
+
 A queue that was saved by a release without `put_next` still opens. Don't go back to such a release,
 since it would refuse a queue that this one has saved as `damaged`.
 
@@ -215,9 +223,6 @@ with them. So a reviewer should read that file. It assumes that:
 - nothing else sends the printer commands while the driver is in use, not even a second `Driver`
 - a printer that the driver hasn't seen yet is no hotter than its limit
 
-The queue's promises also assume that its folder isn't moved or replaced while the queue is open. If
-it is, a form can be lost or printed twice with no warning, as REVIEWS.md shows.
-
 No real printer has been tried, and no real power cut.
 
 ## What's only tested
@@ -227,11 +232,11 @@ No real printer has been tried, and no real power cut.
   Dots with no such gap between them go at the fastest pace that's safe for them all. A rest for
   heat is no longer than it must be. Nothing says that a form takes the least time that it could.
 - The reason that's given for refusing a picture, and what `Bitmap.picture` draws.
-- The queue's disk: that a change lasts and is whole, the lock, the noticing of damage, the deleting
-  of dots after a stop, and the cost of saving. Also that a queue sends the same commands as direct
-  printing, that it won't print a form that's too wide for the driver's paper, that `list` shows
-  what's saved, and that a fair void or removal isn't refused. It won't print a form that's too tall
-  either, but that has no test yet.
+- The queue's disk: that a change lasts and is whole, the lock, the noticing of damage or of a
+  moved folder, the deleting of dots after a stop, and the cost of saving.
+- That a queue sends the same commands as direct printing, that it won't print a form that's too
+  wide for the driver's paper, that `list` shows what's saved, and that a fair void or removal isn't
+  refused. It won't print a form that's too tall either, but that has no test yet.
 - That a queue from an earlier release opens with the same forms and statuses.
 - The simulator, whose tests break each of its rules in turn, and that it agrees with the model.
   That's only tried on the commands that the driver sends.
@@ -244,6 +249,7 @@ commands however it's divided among calls. test/largest.stet prints the largest 
 stops.tests cuts the power of a simulated disk at each write, fails each of its calls, and stops the
 printer at each moment, and then judges the queue by the paper. It also compares generated work with a
 plain list, and races programs to open one queue. test/clerk.sh kills a real program on a real disk.
+meddling.tests moves, replaces and deletes the folder before each call and during each command.
 
 A `Profile`'s ranges, the size given to `Bitmap.blank` and the bounds of `Bitmap.set` are checked at
 run time, and panic if they're broken.

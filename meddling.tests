@@ -2,6 +2,7 @@
 import file_details
 import grants
 import io
+import sim
 import system { FakeDisk }
 import ./dotmatrix { Bitmap, Driver, Form, Profile, Stopped }
 import ./printer { Command, Printer }
@@ -189,4 +190,30 @@ test "after any meddling during any command, no other form is started and no har
   expect desk.print(edit first) == was_moved
   expect desk.simulator.sheets.size == if desk.at <= 5 { 1 } else { 2 }
   desk.visit.check_unharmed(first, sheets_of(desk.simulator))
+}
+
+// Runs the work as a program, and has the intruder act just before one of its calls of the disk.
+// Returns whether the work succeeded. The last moment is past its end, so none is missed.
+fn at_any_disk_call<E>(work: concurrent fn() fails E, intrude: concurrent fn() fails E) -> Bool {
+  moment = each(1..=200)
+  (code, intruded) = sim.pause_at_file_operation(
+    moment,
+    1m,
+    () => sim.process(() => {
+      work() catch _ { return 1 }
+      0
+    }),
+    _ => {
+      intrude() catch _ { panic("the intruder failed") }
+    },
+  )
+
+  if moment is 1 | 200 { expect (intruded is none) == (moment == 200) }
+  code == 0
+}
+
+test "an add isn't reported as made if the folder was moved in the middle of it" {
+  queue_of("A").close()
+  was_added = at_any_disk_call(() => queue_of("B").close(), () => meddle(:replace_with_copy))
+  if was_added { expect shown(open()) == "A waiting, B waiting" }
 }

@@ -14,11 +14,13 @@ with Fs, Disk, FileInfo, FileControl = FakeDisk.new()
 
 const paper = Profile { columns: 32, rows: 10 }
 
+type DiskCalls = Int where 0 <= it <= 320
+
 type Mishap =
   | nothing
-  | stop_at_disk(u8)     // After this many writes, syncs, renames and so on.
-  | disk_error(u8)       // After this many calls of any kind. A write is left half done.
-  | stop_at_printer(u8)  // After this many of the simulator's events.
+  | stop_at_disk(u8)       // After this many writes, syncs, renames and so on.
+  | disk_error(DiskCalls)  // After this many calls of any kind. A write is left half done.
+  | stop_at_printer(u8)    // After this many of the simulator's events.
   | fault(u8, Fault)
 
 // The printer, and the sheets that the clerk has voided.
@@ -43,7 +45,7 @@ fn Office.await(edit self, mishap: Mishap) {
   match mishap {
     :nothing => {}
     :stop_at_disk(changes) => Fs.power_loss_after = changes
-    :disk_error(calls) => Fs.failing_calls = [Int(calls)]
+    :disk_error(calls) => Fs.failing_calls = [calls]
     :stop_at_printer(events) => @simulator.fail_after(events, :power_dip)
     :fault(events, fault) => @simulator.fail_after(events, fault)
   }
@@ -145,9 +147,9 @@ test "a stop at any write loses no form and repeats none" {
 }
 
 test "nor does an error from any call of the disk" {
-  (moment, seed) = (each(0..=250), each(0, 1))
-  was_cut_short = start_day_and_recover(:disk_error(u8(moment)), seed)
-  expect moment < 250 or not was_cut_short
+  (moment, seed) = (each(0..=320), each(0, 1))
+  was_cut_short = start_day_and_recover(:disk_error(moment), seed)
+  expect moment < 320 or not was_cut_short
 }
 
 test "nor does a stop or a fault at any moment of the printing" {

@@ -26,7 +26,8 @@ pub type QueueError =
   | damaged(Text)  // The name of the file that's missing or wrong.
   | unreadable(io.Error)
   | not_saved(io.Error)
-  | closed  // An earlier call failed with one of the three above.
+  | moved   // The folder or its lock file is no longer the one that was opened.
+  | closed  // An earlier call failed with one of the four above.
 
 QueueError is Shown {
   fn text(self) -> Text {
@@ -36,6 +37,8 @@ QueueError is Shown {
       :damaged(name) => "the queue is damaged: {name} is missing or has been changed"
       :unreadable(cause) => "the queue couldn't be read: {cause}"
       :not_saved(cause) => "the queue couldn't be saved, and has to be opened again: {cause}"
+      :moved => "the queue's folder or its lock file was moved, replaced or deleted, "
+        + "so the queue has to be opened again"
       :closed => "the queue has to be opened again"
     }
   }
@@ -47,6 +50,9 @@ Root is Bytes { is_saved = true }
 
 data Entries is Bytes { entries: List<Entry> }
 
+// The locked file, and the folder that it was in.
+type Lock { file: io.File, folder: io.Stat }
+
 // The entries and the progress are only changed here once they have been saved. Each method takes
 // the lock out, and only puts it back if all goes well, so any failure closes the queue.
 pub unique type Folder {
@@ -55,7 +61,7 @@ pub unique type Folder {
   place: Writable,
   list: SavedFile,
   last_number: Size,
-  lock: io.File?,
+  lock: Lock?,
 }
   claim @progress.is_within(@entries.size)
 
@@ -80,6 +86,9 @@ pub fn Folder.open(take place: Writable) -> Folder fails QueueError {
   // The last program may have ended between a rename and its sync. What it left mustn't be listed
   // while a stop could still undo it.
   saving(() => place.sync_parent(progress_name))
+
+  // Reading all the dots takes a while, and another queue's files mustn't be taken for leftovers.
+  lock.check_in_place(place)
 
   // A stop can leave the files of a change that wasn't made, or those that a change had finished
   // with.
@@ -107,11 +116,11 @@ pub fn Folder.check_open(self) fails QueueError {
 pub fn Folder.write_dots(edit self, dots: Bitmap) -> SavedFile fails QueueError {
   claim @is_open() == succeeds and @entries == old @entries and @progress == old @progress
 
-  lock = @lock.take() else fail QueueError.closed
+  lock = @take_lock()
   encoded = dots.encode()
   file = @next_file(encoded)
   saving(() => write_new(@place, dots_name(file), encoded))
-  @lock = lock
+  @put_back(lock)
   file
 }
 
@@ -121,7 +130,7 @@ pub fn Folder.save_list(edit self, take entries: List<Entry>, progress: Progress
   claim @is_open() == succeeds
   claim if succeeds { @entries == old entries and @progress == progress }
 
-  lock = @lock.take() else fail QueueError.closed
+  lock = @take_lock()
   saved = Entries { entries }
   encoded = bytes.encode(saved)
   list = @next_file(encoded)
@@ -130,8 +139,8 @@ pub fn Folder.save_list(edit self, take entries: List<Entry>, progress: Progress
     @place.remove(list_name(@list))
   })
 
+  @put_back(lock)
   (@entries, @progress, @list) = (saved.entries, progress, list)
-  @lock = lock
 }
 
 // This doesn't touch the list, so it takes the same time however long that is.
@@ -140,10 +149,10 @@ pub fn Folder.save_progress(edit self, progress: Progress) fails QueueError {
   claim @is_open() == succeeds and @entries == old @entries
   claim @progress == if succeeds { progress } else { old @progress }
 
-  lock = @lock.take() else fail QueueError.closed
+  lock = @take_lock()
   saving(() => replace_root(@place, Root { list: @list, progress }))
+  @put_back(lock)
   @progress = progress
-  @lock = lock
 }
 
 // The file is checked again, since the queue may have been open for a long time.
@@ -154,20 +163,32 @@ pub fn Folder.read_dots(edit self, entry: Entry) -> Bitmap fails QueueError {
 
   claim @is_open() == succeeds and @entries == old @entries and @progress == old @progress
 
-  lock = @lock.take() else fail QueueError.closed
+  lock = @take_lock()
   name = dots_name(entry.dots)
   dots = Bitmap.decode(read_checked(@place, name, entry.dots.checksum))
     else fail QueueError.damaged(name)
   if dots.width != entry.width or dots.height != entry.height { fail QueueError.damaged(name) }
-  @lock = lock
+  @put_back(lock)
   dots
 }
 
 pub fn Folder.delete_dots(edit self, file: SavedFile) fails QueueError {
   claim @is_open() == succeeds and @entries == old @entries and @progress == old @progress
 
-  lock = @lock.take() else fail QueueError.closed
+  lock = @take_lock()
   saving(() => @place.remove(dots_name(file)))
+  @put_back(lock)
+}
+
+fn Folder.take_lock(edit self) -> Lock fails QueueError {
+  lock = @lock.take() else fail QueueError.closed
+  lock.check_in_place(@place)
+  lock
+}
+
+// If the folder was moved during the work, some of it went astray, so nothing may rely on it.
+fn Folder.put_back(edit self, take lock: Lock) fails QueueError {
+  lock.check_in_place(@place)
   @lock = lock
 }
 
@@ -177,7 +198,7 @@ fn Folder.next_file(edit self, contents: [u8]) -> SavedFile {
 }
 
 // The system drops the lock when its file is closed, however the program ends.
-fn lock_folder(edit place: Writable) -> io.File fails QueueError {
+fn lock_folder(edit place: Writable) -> Lock fails QueueError {
   if reading(() => place.readable.stat(".")) is some(found) {
     if found.kind is not :folder { fail QueueError.not_a_queue }
     names = list_names(place)
@@ -187,12 +208,27 @@ fn lock_folder(edit place: Writable) -> io.File fails QueueError {
   }
 
   saving(() => place.make_folders("."))
-  lock = saving(() => place.open(lock_name, :open_or_create, none))
-  match Disk.lock(lock.handle, 0, 1, :exclusive) {
-    :done => lock
+  file = saving(() => place.open(lock_name, :open_or_create, none))
+  folder = reading(() => place.readable.stat(".")) else fail QueueError.moved
+  match Disk.lock(file.handle, 0, 1, :exclusive) {
+    :done => Lock { file, folder }
     :failed(:busy) => fail QueueError.in_use
-    :failed(reason) => fail QueueError.unreadable(lock.error(reason))
+    :failed(reason) => fail QueueError.unreadable(file.error(reason))
   }
+}
+
+// Files are reached by the folder's path, but a lock stays with its file. So it only keeps other
+// programs out for as long as that path leads to it.
+fn Lock.check_in_place(self, place: Writable) fails QueueError {
+  is_in_place = reading(() => {
+    leads_to(place, ".", @folder) and leads_to(place, lock_name, @file.stat())
+  })
+
+  if not is_in_place { fail QueueError.moved }
+}
+
+fn leads_to(place: Writable, name: Str, expected: io.Stat) -> Bool fails io.Error {
+  place.readable.stat(name) is some(found) and found.is_same_file(expected)
 }
 
 // Makes an empty queue, in a folder that has these files and no progress file.
