@@ -2,6 +2,7 @@ import codec
 import grants
 import sim
 import system { FakeDisk }
+import tasks
 import ./bitmap { Bitmap }
 import ./printer { Command, Printer }
 import ./samples { Figures, Recorder, Sketch, shown, struck_dots }
@@ -367,6 +368,47 @@ test "any batch gets the same commands and report as it does without a queue" (
 ) {
   batch = List.filled_by(2, i => Form { name: "Form {i}", dots: sketches[i].bitmap() })
   compare_with_direct(batch, figures.profile(), at, fault)
+}
+
+// A printer that's busy with one command until the printing is canceled, and then answers late.
+type Slow { at: Int, confirms: Bool, lateness: Duration = 100ms, recorder: Recorder = Recorder {} }
+
+Slow is Printer {
+  fn run(edit self, command: Command) -> Printer.run {
+    _ = with Printer = edit @recorder { Printer.run(command) }
+    if @recorder.sent.size != @at + 1 { return :done }
+    _ = tasks.sleep(forever)
+    _ = tasks.uncanceled(forever, () => tasks.sleep(@lateness))
+    if @confirms { :done } else { :canceled }
+  }
+}
+
+type Ending = cancel | deadline
+
+// Ends the printing after this long, and returns what the clerk is told.
+fn report_of<E: Shown>(ending: Ending, time: Duration, print: fn() fails E) -> Text {
+  match ending {
+    :cancel => tasks.cancel_when(print, () => _ = tasks.sleep(time))
+    :deadline => tasks.limit_waits(time, print)
+  } catch problem {
+    return "{problem}"
+  }
+
+  "done"
+}
+
+// With A and B, command 4 is A's last pass, and 7 is the move before B's first.
+test "a cancel during a last pass that's confirmed, or before a first pass, spoils nothing" {
+  var queue = queue_of(lettered("A B")), driver = Driver.new(), desk = Desk {}
+  with Printer = each(Slow { at: 4, confirms: true }, Slow { at: 7, confirms: false }) {
+    expect report_of(each(Ending.all), 1m, () => queue.print(edit driver))
+      == "the printer didn't answer: nothing is spoiled, so print again from B"
+  }
+
+  expect shown(queue) == "A complete, B waiting"
+  if each(false, true) { queue = after_stop(queue) }
+  expect shown(queue) == "A complete, B waiting"
+  expect desk.print(edit queue) == "done" and desk.sheets() == "B"
 }
 
 test "a complete form keeps its name until it's removed" {
