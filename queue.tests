@@ -342,12 +342,16 @@ fn compare_with_direct(batch: [Form], profile: Profile, at: Int, fault: Fault) {
   }
 
   expect queued.recorder.sent == direct.recorder.sent and report == expected
+  check_list_agrees(queue, 1, report)
+}
 
-  completed = expected?.completed else batch.size
+// The queue is still open, and from its form at `first` on, it has saved what the report says.
+fn check_list_agrees(take queue: Queue, first: Int, report: Stopped?) {
   listed = queue.list()
-  for position, form in listed[1..] {
+  completed = report?.completed else (listed.size - first)
+  for position, form in listed[first..] {
     expect (form.status is :complete) == (position < completed)
-    expect (form.status is :spoiled) == (expected?.reprint == :spoiled(form.name))
+    expect (form.status is :spoiled) == (report?.reprint == :spoiled(form.name))
   }
 
   expect after_stop(queue).list() == listed
@@ -385,30 +389,78 @@ Slow is Printer {
 
 type Ending = cancel | deadline
 
-// Ends the printing after this long, and returns what the clerk is told.
-fn report_of<E: Shown>(ending: Ending, time: Duration, print: fn() fails E) -> Text {
+// Ends the printing after this long, and returns its report.
+fn report_of(
+  ending: Ending,
+  time: Duration,
+  print: fn() fails TooLarge | Stopped | Refused | QueueError,
+) -> Stopped? {
   match ending {
     :cancel => tasks.cancel_when(print, () => _ = tasks.sleep(time))
     :deadline => tasks.limit_waits(time, print)
-  } catch problem {
-    return "{problem}"
+  } catch Stopped(stopped) {
+    return stopped
   }
 
-  "done"
+  none
 }
 
 // With A and B, command 4 is A's last pass, and 7 is the move before B's first.
 test "a cancel during a last pass that's confirmed, or before a first pass, spoils nothing" {
   var queue = queue_of(lettered("A B")), driver = Driver.new(), desk = Desk {}
   with Printer = each(Slow { at: 4, confirms: true }, Slow { at: 7, confirms: false }) {
-    expect report_of(each(Ending.all), 1m, () => queue.print(edit driver))
-      == "the printer didn't answer: nothing is spoiled, so print again from B"
+    report = try report_of(each(Ending.all), 1m, () => queue.print(edit driver))
+    expect "{report}" == "the printer didn't answer: nothing is spoiled, so print again from B"
   }
 
   expect shown(queue) == "A complete, B waiting"
   if each(false, true) { queue = after_stop(queue) }
   expect shown(queue) == "A complete, B waiting"
   expect desk.print(edit queue) == "done" and desk.sheets() == "B"
+}
+
+fn compare_cancel_with_direct(batch: [Form], profile: Profile, slow: Slow, ending: Ending) {
+  var driver = Driver.new(profile), direct = copy slow
+  expected = with Printer = edit direct { report_of(ending, 1h, () => driver.print(batch)) }
+
+  var queue = queue_of(batch), queued = copy slow
+  driver = Driver.new(profile)
+  report = with Printer = edit queued { report_of(ending, 1h, () => queue.print(edit driver)) }
+  expect queued.recorder.sent == direct.recorder.sent and report == expected
+  check_list_agrees(queue, 0, report)
+}
+
+test "a cancel at any command is reported as it is without a queue, and the list agrees" {
+  slow = Slow { at: each(0..12), confirms: each(true, false), lateness: each(0ms, 4500ms) }
+  compare_cancel_with_direct(lettered("A B"), Profile {}, slow, each(Ending.all))
+}
+
+test "so is a cancel at any command of any batch" (
+  sketches: [Sketch; 2],
+  figures: Figures,
+  at: u8,
+  confirms: Bool,
+  ending: Ending,
+) {
+  batch = List.filled_by(2, i => Form { name: "Form {i}", dots: sketches[i].bitmap() })
+  compare_cancel_with_direct(batch, figures.profile(), Slow { at, confirms }, ending)
+}
+
+// The disk's waits take simulated time. The first moment is before the printing and the last is
+// past its end, so none is missed.
+test "a cancel while the disk is busy leaves the queue open, and its list agrees with the paper" {
+  var queue = queue_of(lettered("A B")), driver = Driver.new(), desk = Desk {}
+  (ending, moment) = (each(Ending.all), each(0..=200))
+  report = with Printer = edit desk {
+    report_of(ending, Duration.from_ms(moment), () => queue.print(edit driver))
+  }
+
+  if moment is 0 | 200 { expect (report is none) == (moment == 200) }
+  for form in queue.list() {
+    expect (form.status is :complete) == desk.sheets().words().has(form.name)
+  }
+
+  check_list_agrees(queue, 0, report)
 }
 
 test "a complete form keeps its name until it's removed" {
