@@ -24,6 +24,8 @@
 10. A move that's reported as made survives a stop, and one that a stop cuts short is made in full or
     not at all.
 11. Within README.md's limits, no form is lost or printed twice because its folder was moved.
+12. Wherever a printing is canceled, a finished form is listed as complete, and one that was sent
+    no pass is listed as waiting. README.md limits how late the printer may answer.
 
 ## Other rules
 - Heat is one figure for the whole head, which sheds it at a steady rate. Time between calls, and
@@ -39,7 +41,8 @@
   recovered, even if it uses none that the last one did.
 - Travel is made least for each form by itself, without a look at the next. A tie goes rightward.
 - A form is spoiled as soon as a pass of it has been sent, and until its last pass is confirmed. So
-  a spoiled copy may look blank, or whole.
+  a spoiled copy may look blank, or whole. A pass counts as sent even if a cancel keeps it from the
+  printer, since the driver gets the same answer either way.
 - A form whose passes were all confirmed is complete, even if a fault then stops it being ejected.
 - A late, canceled or garbled answer stops the batch as a power dip does, as the fault `no_answer`.
 - A form with no dots still uses a sheet. A form is too large if its bitmap is, even where the part

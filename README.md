@@ -114,6 +114,12 @@ If the disk fails, a call fails with the `QueueError` `not_saved` or `unreadable
 to the printer, and the change was made in full or not at all. The queue has then closed itself, and
 every call fails with `closed`, so open it again and read its list.
 
+A cancel or a deadline stops `print` at the printer's next command, with the report that
+`driver.print` would give. The list agrees with it, and the queue stays open. For that, the printer's
+last answer and the saves that follow it have to be over within 5 seconds of the cancel. Any later,
+the call can fail as if the disk had, and leave a finished or blank form listed as spoiled. A cancel
+of any other call can close the queue too, with its change made in full or not at all.
+
 If an open queue's folder is moved, replaced or deleted, the next call that would save something or
 start a form fails with `moved`, and the queue closes itself in the same way. The folder is left as
 a stop would leave it, so a form that was being struck is finished on paper, but listed as spoiled.
@@ -237,6 +243,7 @@ No real printer has been tried, and no real power cut.
 - That a queue sends the same commands as direct printing, that it won't print a form that's too
   wide for the driver's paper, that `list` shows what's saved, and that a fair void or removal isn't
   refused. It won't print a form that's too tall either, but that has no test yet.
+- That canceling a printing gives the report of direct printing, and leaves the queue open.
 - That a queue from an earlier release opens with the same forms and statuses.
 - The simulator, whose tests break each of its rules in turn, and that it agrees with the model.
   That's only tried on the commands that the driver sends.

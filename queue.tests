@@ -446,18 +446,33 @@ test "so is a cancel at any command of any batch" (
   compare_cancel_with_direct(batch, figures.profile(), Slow { at, confirms }, ending)
 }
 
-// The disk's waits take simulated time. The first moment is before the printing and the last is
-// past its end, so none is missed.
-test "a cancel while the disk is busy leaves the queue open, and its list agrees with the paper" {
-  var queue = queue_of(lettered("A B")), driver = Driver.new(), desk = Desk {}
-  (ending, moment) = (each(Ending.all), each(0..=200))
-  report = with Printer = edit desk {
-    report_of(ending, Duration.from_ms(moment), () => queue.print(edit driver))
+test "an answer that comes over 5 s after a cancel closes the queue, and frees no form for a copy" {
+  var queue = queue_of(lettered("A B")), driver = Driver.new()
+  with Printer = Slow { at: 4, confirms: true, lateness: 5100ms } {
+    expect report_of(
+      each(Ending.all),
+      1m,
+      () => queue.print(edit driver),
+    ) fails QueueError.not_saved(_)
   }
 
+  expect shown(open()) == "A spoiled, B waiting"
+}
+
+// The disk's waits take simulated time. The first moment is before the printing and the last is
+// past its end, so none is missed.
+test "a cancel while the disk is busy leaves the queue open, and its list agrees with the passes"
+    with Printer = Recorder {} {
+  var queue = queue_of(lettered("A B")), driver = Driver.new()
+  (ending, moment) = (each(Ending.all), each(0..=200))
+  report = report_of(ending, Duration.from_ms(moment), () => queue.print(edit driver))
   if moment is 0 | 200 { expect (report is none) == (moment == 200) }
-  for form in queue.list() {
-    expect (form.status is :complete) == desk.sheets().words().has(form.name)
+
+  confirmed = Printer.run.calls.count(call => call.result is :done)
+  for at, form in queue.list() {
+    (first_pass, last_pass) = [(2, 4), (8, 10)][at]
+    expect (form.status is :complete) == (confirmed > last_pass)
+    expect (form.status is :waiting) == (Printer.run.calls.size <= first_pass)
   }
 
   check_list_agrees(queue, 0, report)

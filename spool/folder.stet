@@ -55,6 +55,9 @@ type Lock { file: io.File, folder: io.Stat }
 
 // The entries and the progress are only changed here once they have been saved. Each method takes
 // the lock out, and only puts it back if all goes well, so any failure closes the queue.
+//
+// The three methods that printing uses wait for the disk in `as_cleanup`. A cancel only stops the
+// printer's next command, and what has reached the paper by then still has to be saved.
 pub unique type Folder {
   pub readonly entries: List<Entry>,
   pub readonly progress: Progress,
@@ -150,7 +153,7 @@ pub fn Folder.save_progress(edit self, progress: Progress) fails QueueError {
   claim @progress == if succeeds { progress } else { old @progress }
 
   lock = @take_lock()
-  saving(() => replace_root(@place, Root { list: @list, progress }))
+  as_cleanup(() => saving(() => replace_root(@place, Root { list: @list, progress })))
   @put_back(lock)
   @progress = progress
 }
@@ -165,7 +168,7 @@ pub fn Folder.read_dots(edit self, entry: Entry) -> Bitmap fails QueueError {
 
   lock = @take_lock()
   name = dots_name(entry.dots)
-  dots = Bitmap.decode(read_checked(@place, name, entry.dots.checksum))
+  dots = Bitmap.decode(as_cleanup(() => read_checked(@place, name, entry.dots.checksum)))
     else fail QueueError.damaged(name)
   if dots.width != entry.width or dots.height != entry.height { fail QueueError.damaged(name) }
   @put_back(lock)
@@ -176,7 +179,7 @@ pub fn Folder.delete_dots(edit self, file: SavedFile) fails QueueError {
   claim @is_open() == succeeds and @entries == old @entries and @progress == old @progress
 
   lock = @take_lock()
-  saving(() => @place.remove(dots_name(file)))
+  as_cleanup(() => saving(() => @place.remove(dots_name(file))))
   @put_back(lock)
 }
 
