@@ -217,3 +217,23 @@ test "an add isn't reported as made if the folder was moved in the middle of it"
   was_added = at_any_disk_call(() => queue_of("B").close(), () => meddle(:replace_with_copy))
   if was_added { expect shown(open()) == "A waiting, B waiting" }
 }
+
+fn long_file() -> List<u8> { List.filled(500, u8('x')) }
+
+test "a long file with the name of the queue's next one doesn't stop an add from lasting" {
+  var queue = queue_of("A")
+  Fs.write_file(each("q/3.dots", "q/4.list", "q/dotmatrix.draft"), long_file())
+  queue.add([form_in(1, "B")])
+  queue.close()
+  queue = open()
+  expect shown(queue) == "A waiting, B waiting" and print_all(edit queue) == "0 1"
+}
+
+test "nor a move" {
+  var queue = queue_of("A B")
+  Fs.write_file("q/dotmatrix.draft", long_file())
+  queue.put_next("B")
+  queue.close()
+  queue = open()
+  expect shown(queue) == "B waiting, A waiting" and print_all(edit queue) == "1 0"
+}
