@@ -237,3 +237,49 @@ test "nor a move" {
   queue = open()
   expect shown(queue) == "B waiting, A waiting" and print_all(edit queue) == "1 0"
 }
+
+// A link leads to a file that the queue needs.
+type Stray = long_file | empty_file | hard_link | symbolic_link | empty_folder
+
+// Puts a stray at every name that the queue might come to use, and that's free.
+fn scatter(stray: Stray) {
+  var names: List<Text> = ["dotmatrix.draft"]
+  for number in 0..10 { names.append(["{number}.dots", "{number}.list"]) }
+  taken = io.list_names("q")
+  for name in names.filter(name => not taken.has(name)) {
+    match stray {
+      :long_file => Fs.write_file("q/{name}", long_file())
+      :empty_file => Fs.write_file("q/{name}", "")
+      :hard_link => file_details.make_hard_link("q/dotmatrix.progress", "q/{name}")
+      :symbolic_link => file_details.make_symlink("dotmatrix.progress", "q/{name}")
+      :empty_folder => io.make_folders("q/{name}")
+    }
+  }
+}
+
+test "whatever strays arrive at whatever moment, every change succeeds and lasts" {
+  queue_of("A").close()
+  stray = each(Stray.all)
+  has_succeeded = at_any_disk_call(
+    () => {
+      var queue = open()
+      expect print_all(edit queue) == "0"
+      queue.add([form_in(1, "B"), form_in(2, "C")])
+      queue.put_next("C")
+      queue.remove("A")
+    },
+    () => scatter(stray),
+  )
+
+  expect has_succeeded
+  var queue = open()
+  expect shown(queue) == "C waiting, B waiting" and print_all(edit queue) == "2 1"
+}
+
+test "a stray folder with files in it is kept, and only fails the change that needs its name" {
+  var queue = queue_of("A")
+  name = each("3.dots", "4.list", "dotmatrix.draft")
+  Fs.write_file("q/{name}/shopping.txt", "rice")
+  expect queue.add([form_in(1, "B")]) fails QueueError.not_saved(_)
+  expect shown(open()) == "A waiting" and Fs.files.has("q/{name}/shopping.txt")
+}
