@@ -23,7 +23,8 @@
    dots or count of voided copies.
 10. A move that's reported as made survives a stop, and one that a stop cuts short is made in full or
     not at all.
-11. Within README.md's limits, no form is lost or printed twice because its folder was moved.
+11. Within README.md's limits, no form is lost or printed twice because its folder was moved or
+    another file arrived. A new file never damages the queue.
 12. Wherever a printing is canceled, a finished form is listed as complete, and one that was sent
     no pass is listed as waiting. README.md limits how late the printer may answer.
 

@@ -150,8 +150,12 @@ is refused as `damaged`, and the folder is left as it is. The limits are these:
   next opening. Deleting dotmatrix.lock then could let a second program in.
 
 Other files in a queue's folder are left alone, unless they're named like its own, as 7.dots, 7.list
-and dotmatrix.draft are. The disk has to keep what it has synced, honor locks, and rename a file in
-one step. FAT and exFAT, as on most USB sticks, can lose a file if the power fails during a rename.
+and dotmatrix.draft are. A new one of those does no harm, and is deleted when the queue needs its
+name, or at the next opening. But a folder with files in it is kept, and a save that needs its name
+fails with `not_saved` until you take it away.
+
+The disk has to keep what it has synced, honor locks, and rename a file in one step. FAT and exFAT,
+as on most USB sticks, can lose a file if the power fails during a rename.
 
 ## Speed
 bench/main.stet times the driver alone. On one core, planning a full ledger page takes about 0.2 ms,
@@ -257,6 +261,7 @@ stops.tests cuts the power of a simulated disk at each write, fails each of its 
 printer at each moment, and then judges the queue by the paper. It also compares generated work with a
 plain list, and races programs to open one queue. test/clerk.sh kills a real program on a real disk.
 meddling.tests moves, replaces and deletes the folder before each call and during each command.
+It also puts stray files and links there at each call of the disk.
 
 A `Profile`'s ranges, the size given to `Bitmap.blank` and the bounds of `Bitmap.set` are checked at
 run time, and panic if they're broken.

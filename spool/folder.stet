@@ -73,7 +73,7 @@ pub spec fn Folder.is_open(self) -> Bool { @lock is not none }
 pub fn Folder.open(take place: Writable) -> Folder fails QueueError {
   lock = lock_folder(edit place)
   names = list_names(place)
-  if not names.has(progress_name) { create(place, names) }
+  if not names.has(progress_name) { create(edit place, names) }
 
   root = read_root(place)
   name = list_name(root.list)
@@ -98,7 +98,10 @@ pub fn Folder.open(take place: Writable) -> Folder fails QueueError {
   var in_use = Set.of(unfinished.map(entry => dots_name(entry.dots)))
   in_use.add(name)
   for found in list_names(place) {
-    if is_ours(found) and not in_use.has(found) { saving(() => place.remove(found)) }
+    if is_ours(found) and not in_use.has(found) {
+      // A folder with files in it is someone else's, and is no reason to refuse the queue.
+      saving(() => place.remove(found) catch io.Error { reason: :not_empty, .. } {})
+    }
   }
 
   Folder {
@@ -122,7 +125,7 @@ pub fn Folder.write_dots(edit self, dots: Bitmap) -> SavedFile fails QueueError 
   lock = @take_lock()
   encoded = dots.encode()
   file = @next_file(encoded)
-  saving(() => write_new(@place, dots_name(file), encoded))
+  saving(() => write_new(edit @place, dots_name(file), encoded))
   @put_back(lock)
   file
 }
@@ -138,7 +141,7 @@ pub fn Folder.save_list(edit self, take entries: List<Entry>, progress: Progress
   encoded = bytes.encode(saved)
   list = @next_file(encoded)
   saving(() => {
-    commit_list(@place, encoded, Root { list, progress })
+    commit_list(edit @place, encoded, Root { list, progress })
     @place.remove(list_name(@list))
   })
 
@@ -153,7 +156,7 @@ pub fn Folder.save_progress(edit self, progress: Progress) fails QueueError {
   claim @progress == if succeeds { progress } else { old @progress }
 
   lock = @take_lock()
-  as_cleanup(() => saving(() => replace_root(@place, Root { list: @list, progress })))
+  as_cleanup(() => saving(() => replace_root(edit @place, Root { list: @list, progress })))
   @put_back(lock)
   @progress = progress
 }
@@ -235,7 +238,7 @@ fn leads_to(place: Writable, name: Str, expected: io.Stat) -> Bool fails io.Erro
 }
 
 // Makes an empty queue, in a folder that has these files and no progress file.
-fn create(place: Writable, names: [Text]) fails QueueError {
+fn create(edit place: Writable, names: [Text]) fails QueueError {
   encoded = bytes.encode(Entries { entries: [] })
   list = SavedFile { number: 0, checksum: checksum(encoded) }
 
@@ -248,16 +251,16 @@ fn create(place: Writable, names: [Text]) fails QueueError {
   saving(() => {
     for name in leftovers { place.remove(name) }
     place.sync_parent(lock_name)
-    commit_list(place, encoded, Root { list, progress: Progress {} })
+    commit_list(edit place, encoded, Root { list, progress: Progress {} })
   })
 }
 
-fn commit_list(place: Writable, encoded: [u8], root: Root) fails io.Error {
-  write_new(place, list_name(root.list), encoded)
+fn commit_list(edit place: Writable, encoded: [u8], root: Root) fails io.Error {
+  write_new(edit place, list_name(root.list), encoded)
 
   // The names of the list and of any new dots have to last before anything leads to them.
   place.sync_parent(list_name(root.list))
-  replace_root(place, root)
+  replace_root(edit place, root)
 }
 
 fn list_name(file: SavedFile) -> Text { "{file.number}.list" }
@@ -282,9 +285,9 @@ fn read_root(place: Writable) -> Root fails QueueError {
   bytes.try_decode<Root>(contents[..end]) else fail QueueError.damaged(progress_name)
 }
 
-fn replace_root(place: Writable, root: Root) fails io.Error {
+fn replace_root(edit place: Writable, root: Root) fails io.Error {
   encoded = bytes.encode(root)
-  write_new(place, draft_name, concat([encoded, checksum(encoded).le_bytes()]))
+  write_new(edit place, draft_name, concat([encoded, checksum(encoded).le_bytes()]))
   place.rename(draft_name, progress_name)
 }
 
@@ -307,11 +310,16 @@ fn list_names(place: Writable) -> List<Text> fails QueueError {
 
 // The file's contents are durable when this returns, but not yet its name. `Writable.save` would
 // sync the folder for each form, and a stop could leave its dots under a hidden name.
-fn write_new(place: Writable, name: Str, contents: [u8]) fails io.Error {
-  place.with_open(name, durable: false, file => {
-    file.write_at(0, contents)
-    file.sync()
-  })
+fn write_new(edit place: Writable, name: Str, contents: [u8]) fails io.Error {
+  // A stray with this name is never written to, as it may be longer, or a link to a file in use.
+  file = place.open(name, :create_new, none) catch io.Error { reason: :exists, .. } {
+    place.remove(name, durable: false)
+    place.open(name, :create_new, none)
+  }
+
+  file.write_at(0, contents)
+  file.sync()
+  file.close()
 }
 
 fn reading<T: Owned>(work: fn() -> T fails io.Error) -> T fails QueueError {
