@@ -50,16 +50,34 @@ fn print_all(edit queue: Queue) -> Text {
   sheets_of(simulator)
 }
 
-type Meddling = move | delete | replace_with_empty | replace_with_copy | replace_with_links
+type Meddling =
+  | move
+  | delete
+  | replace_with_empty
+  | replace_with_copy
+  | replace_with_links
+  | delete_lock
+  | remake_lock
 
 fn meddle(meddling: Meddling) {
-  if meddling is :delete { return io.remove_tree("q") }
-  io.rename("q", "q.aside")
-  if meddling is not :move { io.make_folders("q") }
-  for name in io.list_names("q.aside") {
-    if meddling is :replace_with_copy { io.copy_file("q.aside/{name}", "q/{name}") }
-    if meddling is :replace_with_links { file_details.make_hard_link("q.aside/{name}", "q/{name}") }
+  match meddling {
+    :move => io.rename("q", "q.aside")
+    :delete => io.remove_tree("q")
+    :replace_with_empty => replace_folder((_, _) => {})
+    :replace_with_copy => replace_folder((from, to) => io.copy_file(from, to))
+    :replace_with_links => replace_folder(file_details.make_hard_link)
+    :delete_lock => io.remove("q/dotmatrix.lock")
+    :remake_lock => {
+      io.remove("q/dotmatrix.lock")
+      io.save("q/dotmatrix.lock", "")
+    }
   }
+}
+
+fn replace_folder(bring_back: fn(Path, Path) fails io.Error) {
+  io.rename("q", "q.aside")
+  io.make_folders("q")
+  for name in io.list_names("q.aside") { bring_back("q.aside/{name}", "q/{name}") }
 }
 
 // Someone meddles. Then a second program may open q, and add these forms and print all that it can.
@@ -282,4 +300,38 @@ test "a stray folder with files in it is kept, and only fails the change that ne
   Fs.write_file("q/{name}/shopping.txt", "rice")
   expect queue.add([form_in(1, "B")]) fails QueueError.not_saved(_)
   expect shown(open()) == "A waiting" and Fs.files.has("q/{name}/shopping.txt")
+}
+
+// The paper runs out at B's first pass, and then the queue is closed and its lock file deleted.
+fn spoil_b_and_delete_lock() {
+  var queue = queue_of("A B"), driver = Driver.new(paper), simulator = Simulator.new(paper)
+  simulator.fail_after(18, :paper_out)
+  with Printer = edit simulator { expect queue.print(edit driver) fails Stopped(_) }
+  expect sheets_of(simulator) == "0 -"
+  queue.close()
+  meddle(:delete_lock)
+}
+
+test "a queue that lacks only its lock file opens with all its forms, and is locked again" {
+  spoil_b_and_delete_lock()
+  queue = open()
+  expect open() fails :in_use
+  expect shown(queue) == "A complete, B spoiled"
+}
+
+test "one that's damaged as well is refused, and left as it is" {
+  spoil_b_and_delete_lock()
+  Fs.files["q/dotmatrix.progress"][0] ^= 1
+  before = copy Fs.files
+  expect open() fails QueueError.damaged("dotmatrix.progress")
+  expect Fs.files == before
+}
+
+test "if the lock file is deleted during a load, only the second program goes on" {
+  var first = queue_of("A")
+  visit = Visit { meddling: each(Meddling.delete_lock, :remake_lock), second_adds: [] }
+  var desk = Desk { at: 1, visit }
+  expect desk.print(edit first) == was_moved
+  expect sheets_of(desk.simulator) == "-" and desk.visit.sheets == "0"
+  expect shown(open()) == "A complete"
 }
