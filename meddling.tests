@@ -335,3 +335,30 @@ test "if the lock file is deleted during a load, only the second program goes on
   expect sheets_of(desk.simulator) == "-" and desk.visit.sheets == "0"
   expect shown(open()) == "A complete"
 }
+
+// Opens the queue and prints what it can, and then notes the sheets in a file.
+fn print_to(record: Str) {
+  var driver = Driver.new(paper), simulator = Simulator.new(paper)
+  with Printer = edit simulator {
+    var queue = open()
+    queue.print(edit driver)
+  } catch _ {}
+
+  Fs.write_file(record, sheets_of(simulator))
+}
+
+test "nor do both print a form if it's deleted at any call of the disk" {
+  queue_of("A").close()
+  meddling = each(Meddling.delete_lock, :remake_lock)
+  Fs.write_file("second.txt", "")
+  _ = at_any_disk_call(
+    () => print_to("first.txt"),
+    () => {
+      meddle(meddling)
+      print_to("second.txt")
+    },
+  )
+
+  sheets = "{io.read_text("first.txt")} {io.read_text("second.txt")}"
+  expect sheets.words().filter(sheet => sheet != "-").size <= 1
+}

@@ -172,10 +172,12 @@ test "an add that can't be saved closes the queue, and leaves nothing behind" {
 
 test "a queue with any byte changed, or any file cut, grown or lost, is refused and left as it is" {
   queue_of(forms("A B")).close()
+  has_lock = each(true, false)
+  if not has_lock { _ = Fs.files.swap_remove("queue/dotmatrix.lock") }
   whole = copy Fs.files
   for name, contents in whole {
-    var versions: List<List<u8>?> = [none]
-    if not contents.is_empty() { versions.push(contents + [0]) }
+    if name == "queue/dotmatrix.lock" { continue }
+    var versions: List<List<u8>?> = [none, contents + [0]]
     for at, byte in contents {
       versions.push(copy contents[..at])
       versions.push(contents[..at] + [byte ^ (u8(1) << (at % 8))] + contents[at + 1..])
@@ -189,7 +191,12 @@ test "a queue with any byte changed, or any file cut, grown or lost, is refused 
       }
 
       damaged = copy Fs.files
-      expect open() fails QueueError.damaged(file) and "queue/{file}" == name
+      if has_lock or Fs.files.has("queue/dotmatrix.progress") {
+        expect open() fails QueueError.damaged(file) and "queue/{file}" == name
+      } else {
+        expect open() fails :not_a_queue
+      }
+
       expect Fs.files == damaged
     }
 

@@ -89,6 +89,8 @@ fn Office.check_paper(self, form: QueuedForm, column: Int) {
 
 fn open() -> Queue { Queue.open(grants.writable("queue"), paper) }
 
+fn delete_lock() { _ = Fs.files.swap_remove("queue/dotmatrix.lock") }
+
 fn count_files(kind: Str) -> Int { Fs.files.keys().count(name => name.ends_with(kind)) }
 
 fn batch() -> List<Form> { [form_in(0, "A"), form_in(1, "B"), form_in(2, "C")] }
@@ -160,7 +162,7 @@ test "nor does a stop or a fault at any moment of the printing" {
 }
 
 type Name = a | b | c | d
-type Action = add(Name, Name?) | print | void | remove(Name) | put_next(Name) | reopen
+type Action = add(Name, Name?) | print | void | remove(Name) | put_next(Name) | reopen | lose_lock
 
 data Step { action: Action, mishap: Mishap, seed: u8 }
 
@@ -200,7 +202,7 @@ fn changed(list: [QueuedForm], action: Action) -> List<QueuedForm>? {
       rest = list.filter(form => form.status is not :complete and form.name != name.name)
       list.filter(form => form.status is :complete) + [urgent] + rest
     }
-    :reopen => copy list
+    :reopen | :lose_lock => copy list
   }
 }
 
@@ -245,7 +247,7 @@ fn follow(steps: [Step]) {
         }
         :remove(name) => current.remove(name.name)
         :put_next(name) => current.put_next(name.name)
-        :reopen => {}
+        :reopen | :lose_lock => {}
       }
     } catch problem {
       outcome = match problem {
@@ -256,10 +258,11 @@ fn follow(steps: [Step]) {
     }
 
     if outcome == "not saved"
-        or step.action is :reopen
+        or step.action is :reopen | :lose_lock
         or step.mishap is :stop_at_disk(_) | :stop_at_printer(_) {
       current.close()
-      if step.action is :reopen {
+      if step.action is :lose_lock { delete_lock() }
+      if step.action is :reopen | :lose_lock {
         _ = open() catch _ {}
       }
 
@@ -289,8 +292,8 @@ test "any work with any mishaps agrees with a plain list, and with the paper" (s
 }
 
 test "a mishap at any moment of a void, a removal or an opening leaves it whole or undone" {
-  action = each(Action.void, :remove(:a), :remove(:c), :reopen)
-  moment = u8(each(0..40))
+  action = each(Action.void, :remove(:a), :remove(:c), :reopen, :lose_lock)
+  moment = u8(each(0..60))
   mishap = each(Mishap.stop_at_disk(moment), :disk_error(moment))
   follow([
     Step { action: :add(:a, :b), mishap: :nothing, seed: 0 },
@@ -351,7 +354,14 @@ test "programs that race to make the queue take turns" {
   expect names_after_stop() == ["Form 0", "Form 1", "Form 2"]
 }
 
-test "however the disk fails in that race, no add that was reported is lost" {
+test "so do programs that race to open a queue that has lost its lock file" {
+  expect add_in_turn(3)
+  delete_lock()
+  expect simulate(only: [], () => tasks.map_index(3, add_in_turn)) == [true, true, true]
+  expect names_after_stop() == ["Form 0", "Form 1", "Form 2", "Form 3"]
+}
+
+test "however the disk fails in the race to make the queue, no add that was reported is lost" {
   added = simulate(() => tasks.map_index(3, add_in_turn))
   names = names_after_stop()
   expect Set.of(names).size == names.size
