@@ -23,8 +23,8 @@
    dots or count of voided copies.
 10. A move that's reported as made survives a stop, and one that a stop cuts short is made in full or
     not at all.
-11. Within README.md's limits, no form is lost or printed twice because its folder was moved or
-    another file arrived. A new file never damages the queue.
+11. Within README.md's limits, no form is lost or printed twice because its folder was moved, the
+    lock file was deleted, or another file arrived. A new file never damages the queue.
 12. Wherever a printing is canceled, a finished form is listed as complete, and one that was sent
     no pass is listed as waiting. README.md limits how late the printer may answer.
 
@@ -56,6 +56,9 @@ A stop is the computer halting at any moment, with no warning.
   else at that place is refused and left as it is. So is a damaged queue, whole, with no repair and
   no list.
 - While a queue is open, a second opening is refused, from any program. A stop never leaves it locked.
+  If the lock file is deleted, a second opening is let in, and it's the first that stops. It stops
+  even if there's no second.
+- A folder that has lost dotmatrix.progress as well as its lock file is refused as `not_a_queue`.
 - A batch is added whole or not at all. It's refused for its first form that's too large, or else
   for its first whose name is exactly that of one in the queue, or of an earlier one in the batch.
 - Printing the waiting forms is like printing them directly, so a refusal's position and a report's
@@ -75,6 +78,6 @@ A stop is the computer halting at any moment, with no warning.
   at all. If saving fails, or a form's dots can't be read back, nothing more goes to the printer, and
   the queue closes itself. It then refuses every call, even for its list, and can be opened at once.
 - A call that has nothing to save or print, such as `list` or a refusal, doesn't notice that the
-  folder was moved, and answers from what the queue last saved.
+  folder or its lock file has gone, and answers from what the queue last saved.
 - Saving a form's progress takes no longer when more forms are waiting.
 - A form's dots are deleted when it's complete or removed, or after a stop, at the next opening.

@@ -120,16 +120,20 @@ last answer and the saves that follow it have to be over within 5 seconds of the
 the call can fail as if the disk had, and leave a finished or blank form listed as spoiled. A cancel
 of any other call can close the queue too, with its change made in full or not at all.
 
-If an open queue's folder is moved, replaced or deleted, the next call that would save something or
-start a form fails with `moved`, and the queue closes itself in the same way. The folder is left as
-a stop would leave it, so a form that was being struck is finished on paper, but listed as spoiled.
-The queue looks before and after each save, so it misses two things:
-- A move in the middle of a save. That call fails, but the rest of its save may go to whatever has
-  taken the folder's place. If that's another queue, it can be damaged, or lose or repeat a form.
-- A move that's undone before the queue next looks.
-
 A queue that was saved by a release without `put_next` still opens. Don't go back to such a release,
 since it would refuse a queue that this one has saved as `damaged`.
+
+### If the folder is moved, or its lock file deleted
+Once an open queue's folder or its dotmatrix.lock has been moved, replaced or deleted, the next call
+that would save something or start a form fails with `moved`, and the queue closes itself. Open it
+again, wherever it now is. A queue that lacks only dotmatrix.lock opens with all its forms.
+
+The folder is left as a stop would leave it. So a form that was being struck is finished on paper,
+but listed as spoiled. The queue looks before and after each save, which leaves two limits:
+- If it happens in the middle of a save or an opening, the call fails, but the rest of its work may
+  go to whatever is then in the folder's place. A queue there, or one that a second program has just
+  opened, can be damaged, or lose or repeat a form.
+- If the same folder or file is put back before the queue next looks, nothing is noticed.
 
 ### If the queue is damaged
 A damaged queue is refused whole. There's no repair, and no way to list it. The clerk should:
@@ -139,15 +143,15 @@ A damaged queue is refused whole. There's no repair, and no way to list it. The 
 
 ### What damage is noticed
 Every file with contents has a 64-bit checksum. Opening checks all of them, and printing checks each
-form's dots again before loading its paper. So a file that's changed, cut short, lengthened or missing
-is refused as `damaged`, and the folder is left as it is. The limits are these:
+form's dots again before loading its paper. So if one of them is changed, cut short, lengthened or
+missing, the queue is refused as `damaged`, and the folder is left as it is. The limits are these:
 - A change within eight bytes in a row is always noticed. A wider one is missed about once in 2^64
   times. The checksum is no defense against someone who forges it.
 - An older copy of the whole folder is a valid queue, so restoring a backup can print forms again.
   So can an older copy of dotmatrix.progress, if a form has only been started since.
 - A folder that's deleted, or emptied of all but dotmatrix.lock, is taken for a new queue.
 - Damage that's done while the queue is open is found when that form's turn comes, or else at the
-  next opening. Deleting dotmatrix.lock then could let a second program in.
+  next opening.
 
 Other files in a queue's folder are left alone, unless they're named like its own, as 7.dots, 7.list
 and dotmatrix.draft are. A new one of those does no harm, and is deleted when the queue needs its
@@ -243,7 +247,8 @@ No real printer has been tried, and no real power cut.
   heat is no longer than it must be. Nothing says that a form takes the least time that it could.
 - The reason that's given for refusing a picture, and what `Bitmap.picture` draws.
 - The queue's disk: that a change lasts and is whole, the lock, the noticing of damage or of a
-  moved folder, the deleting of dots after a stop, and the cost of saving.
+  moved folder or lock file, that stray files do no harm, the deleting of dots after a stop, and the
+  cost of saving.
 - That a queue sends the same commands as direct printing, that it won't print a form that's too
   wide for the driver's paper, that `list` shows what's saved, and that a fair void or removal isn't
   refused. It won't print a form that's too tall either, but that has no test yet.
@@ -260,8 +265,8 @@ commands however it's divided among calls. test/largest.stet prints the largest 
 stops.tests cuts the power of a simulated disk at each write, fails each of its calls, and stops the
 printer at each moment, and then judges the queue by the paper. It also compares generated work with a
 plain list, and races programs to open one queue. test/clerk.sh kills a real program on a real disk.
-meddling.tests moves, replaces and deletes the folder before each call and during each command.
-It also puts stray files and links there at each call of the disk.
+meddling.tests moves, replaces and deletes the folder and its lock file, before each call and during
+each command. It also puts stray files and links there at each call of the disk.
 
 A `Profile`'s ranges, the size given to `Bitmap.blank` and the bounds of `Bitmap.set` are checked at
 run time, and panic if they're broken.

@@ -1,6 +1,7 @@
 // Keeps a queue in a folder, so that a change is made whole or not at all, and damage is noticed.
 //
-//     dotmatrix.lock       An empty file, which is locked while the queue is open.
+//     dotmatrix.lock       An empty file, which is locked while the queue is open. If it's lost,
+//                          the next opening makes another.
 //     dotmatrix.progress   How far the printing has got, and which list is current.
 //     N.list               The forms, in order.
 //     N.dots               The dots of one form that isn't complete.
@@ -75,16 +76,7 @@ pub fn Folder.open(take place: Writable) -> Folder fails QueueError {
   names = list_names(place)
   if not names.has(progress_name) { create(edit place, names) }
 
-  root = read_root(place)
-  name = list_name(root.list)
-  saved = bytes.try_decode<Entries>(read_checked(place, name, root.list.checksum))
-    else fail QueueError.damaged(name)
-  if not root.progress.is_within(saved.entries.size) { fail QueueError.damaged(progress_name) }
-
-  unfinished = saved.entries[root.progress.completed..]
-  for entry in unfinished {
-    _ = read_checked(place, dots_name(entry.dots), entry.dots.checksum)
-  }
+  (root, entries) = read_queue(place)
 
   // The last program may have ended between a rename and its sync. What it left mustn't be listed
   // while a stop could still undo it.
@@ -95,8 +87,8 @@ pub fn Folder.open(take place: Writable) -> Folder fails QueueError {
 
   // A stop can leave the files of a change that wasn't made, or those that a change had finished
   // with.
-  var in_use = Set.of(unfinished.map(entry => dots_name(entry.dots)))
-  in_use.add(name)
+  var in_use = Set.of(entries[root.progress.completed..].map(entry => dots_name(entry.dots)))
+  in_use.add(list_name(root.list))
   for found in list_names(place) {
     if is_ours(found) and not in_use.has(found) {
       // A folder with files in it is someone else's, and is no reason to refuse the queue.
@@ -105,7 +97,7 @@ pub fn Folder.open(take place: Writable) -> Folder fails QueueError {
   }
 
   Folder {
-    entries: saved.entries,
+    entries,
     progress: root.progress,
     place,
     list: root.list,
@@ -209,7 +201,13 @@ fn lock_folder(edit place: Writable) -> Lock fails QueueError {
     if found.kind is not :folder { fail QueueError.not_a_queue }
     names = list_names(place)
     if not names.is_empty() and not names.has(lock_name) {
-      fail if names.has(progress_name) { QueueError.damaged(lock_name) } else { :not_a_queue }
+      if not names.has(progress_name) { fail QueueError.not_a_queue }
+
+      // A damaged queue is left as it is, so only a sound one gets a new lock file. But if another
+      // program has made one meanwhile, what looked like damage may have been its work.
+      _ = read_queue(place) catch problem {
+        if not list_names(place).has(lock_name) { fail problem }
+      }
     }
   }
 
@@ -274,6 +272,23 @@ fn is_ours(name: Str) -> Bool {
 }
 
 fn checksum(contents: [u8]) -> u64 { crc.crc64(0, contents) }
+
+// Checks every file of the queue, and changes none.
+fn read_queue(place: Writable) -> (Root, List<Entry>) fails QueueError {
+  claim if succeeds { result.0.progress.is_within(result.1.size) }
+
+  root = read_root(place)
+  name = list_name(root.list)
+  saved = bytes.try_decode<Entries>(read_checked(place, name, root.list.checksum))
+    else fail QueueError.damaged(name)
+  if not root.progress.is_within(saved.entries.size) { fail QueueError.damaged(progress_name) }
+
+  for entry in saved.entries[root.progress.completed..] {
+    _ = read_checked(place, dots_name(entry.dots), entry.dots.checksum)
+  }
+
+  (root, saved.entries)
+}
 
 fn read_root(place: Writable) -> Root fails QueueError {
   contents = read_file(place, progress_name)
