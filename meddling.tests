@@ -362,3 +362,10 @@ test "nor do both print a form if it's deleted at any call of the disk" {
   sheets = "{io.read_text("first.txt")} {io.read_text("second.txt")}"
   expect sheets.words().filter(sheet => sheet != "-").size <= 1
 }
+
+test "a queue without its lock file isn't called damaged because another program got in first" {
+  queue_of("A").close()
+  meddle(:delete_lock)
+  has_succeeded = at_any_disk_call(() => queue_of("B").close(), () => print_to("second.txt"))
+  expect has_succeeded and open().list().map(form => form.name) == ["A", "B"]
+}
