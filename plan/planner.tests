@@ -1,3 +1,4 @@
+import ../dotmatrix { Driver, Form }
 import ../printer { Command, Printer }
 import ../samples { Figures, Recorder, Sketch, Stroke, firings_of, struck_dots }
 import ../simulator { Simulator }
@@ -141,4 +142,30 @@ test "a line is no slower than one pass, and crosses no gap that would be quicke
     // A pace is a whole number, so it may have been rounded up by less than 1.
     expect steps * (pace - 1) < to_skip
   }
+}
+
+// A ledger's rules, at columns 40, 80 and so on to 920, with two more dots in the top row.
+fn ruled_line(columns: [Int]) -> Bitmap {
+  var dots = Bitmap.blank(960, 9)
+  for column in columns { dots.set(column, 0) }
+  for column in 40..=920 by 40 {
+    for row in 0..9 { dots.set(column, row) }
+  }
+
+  dots
+}
+
+test "two touching dots don't slow the rules of their line" {
+  (columns, paces, micros) =
+    each(([0, 1], "200 100", 399_040), ([958, 959], "100 200", 405_280), ([0, 2], "100", 388_000))
+  forms = [Form { name: "Ledger", dots: ruled_line(columns) }]
+
+  var driver = Driver.new(), simulator = Simulator.new(), recorder = Recorder {}
+  with Printer = edit simulator { driver.print(forms) }
+  expect simulator.elapsed == micros
+
+  driver = Driver.new()
+  with Printer = edit recorder { driver.print(forms) }
+  expect recorder.sent.filter_map(sent => sent.strip_prefix("rightward at ")?.cut(':').0).join(" ")
+    == paces
 }
