@@ -69,6 +69,17 @@ pub fn firings_of(strokes: [Stroke], direction: Direction) -> List<Firing> {
   firings
 }
 
+pub fn pins_recover(firings: [Firing], pace: Int, recovery: Int) -> Bool {
+  for at, later in firings {
+    for earlier in firings[..at] {
+      time = (Int(later.position) - Int(earlier.position)).abs() * pace
+      if (earlier.pins & later.pins) != 0 and time < recovery { return false }
+    }
+  }
+
+  true
+}
+
 // The figures of a printer that's weak enough for a sketch to overheat it.
 pub data Figures {
   offset: Offset,

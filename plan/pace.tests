@@ -1,19 +1,8 @@
-import ../samples { Stroke, firings_of }
+import ../samples { Stroke, firings_of, pins_recover }
 import ../printer { Direction }
 
 fn at_columns(columns: [(Int, u8)]) -> List<Firing> {
   columns.map(((column, pins)) => Firing { position: i16(4 * column), pins })
-}
-
-fn plain_pins_recover(firings: [Firing], pace: Int, recovery: Int) -> Bool {
-  for at, later in firings {
-    for earlier in firings[..at] {
-      time = (Int(later.position) - Int(earlier.position)).abs() * pace
-      if (earlier.pins & later.pins) != 0 and time < recovery { return false }
-    }
-  }
-
-  true
 }
 
 test "only a pin that fires twice in a row slows the usual printer" {
@@ -37,8 +26,8 @@ test "the pace is the fastest that lets every pin recover" (
   firings = firings_of(strokes, direction)
   profile = Profile { recovery, fastest_pace: Int(fastest) + 1 }
   pace = safe_pace(firings, profile)
-  expect pace >= profile.fastest_pace and plain_pins_recover(firings, pace, recovery)
-  expect pace == profile.fastest_pace or not plain_pins_recover(firings, pace - 1, recovery)
+  expect pace >= profile.fastest_pace and pins_recover(firings, pace, recovery)
+  expect pace == profile.fastest_pace or not pins_recover(firings, pace - 1, recovery)
 }
 
 test "a gap is skipped just when that saves time" {

@@ -1,6 +1,6 @@
 import ../dotmatrix { Driver, Form }
 import ../printer { Command, Printer }
-import ../samples { Figures, Recorder, Sketch, Stroke, firings_of, struck_dots }
+import ../samples { Figures, Recorder, Sketch, Stroke, firings_of, pins_recover, struck_dots }
 import ../simulator { Simulator }
 
 fn cold_head() -> Head { Head { position: 0, heat: 0, recovering: 0 } }
@@ -92,8 +92,15 @@ fn line_of(clusters: Clusters, direction: Direction) -> List<Firing> {
   firings
 }
 
-// A printer that adds up the time, and notes the steps and the pace of each gap within a pass.
-data Stopwatch { profile: Profile, position: Int, elapsed: Int = 0, crossed: List<(Int, Int)> = [] }
+// A printer that adds up the time. It notes the steps and the pace of each gap within a pass, and
+// the pace and the firings of each pass.
+data Stopwatch {
+  profile: Profile,
+  position: Int,
+  elapsed: Int = 0,
+  crossed: List<(Int, Int)> = [],
+  passes: List<(Int, List<Firing>)> = [],
+}
 
 fn Stopwatch.go_to(edit self, position: Int, pace: Int) -> Int {
   steps = (position - replace(edit @position, position)).abs()
@@ -108,6 +115,7 @@ Stopwatch is Printer {
       :rest(time) => @elapsed += time
       :pass(pass) => {
         @elapsed += @profile.start_time
+        @passes.push((pass.pace, copy pass.firings))
         for firing in pass.firings[1..] {
           steps = @go_to(firing.position, pass.pace)
           @crossed.push((steps, pass.pace))
@@ -121,17 +129,23 @@ Stopwatch is Printer {
 }
 
 // Heat is left out, since a rest would hide the time that a gap takes.
+fn time_line(firings: [Firing], direction: Direction, profile: Profile) -> Stopwatch {
+  var head = Head { ..cold_head(), position: firings[0].position }
+  var link = Link.new(Profile { ..profile, strike_heat: 0 })
+  var watch = Stopwatch { profile, position: firings[0].position }
+  with Printer = edit watch { head.print_line(firings, direction, edit link) }
+  watch
+}
+
 test "a line is no slower than one pass, and crosses no gap that would be quicker to skip" (
   clusters: Clusters,
   direction: Direction,
   figures: Figures,
 ) {
-  profile = Profile { ..figures.profile(), strike_heat: 0 }
+  profile = figures.profile()
   firings = line_of(clusters, direction)
   (first, last) = (firings[0].position, firings[firings.size - 1].position)
-  var head = Head { ..cold_head(), position: first }, link = Link.new(profile)
-  var watch = Stopwatch { profile, position: first }
-  with Printer = edit watch { head.print_line(firings, direction, edit link) }
+  watch = time_line(firings, direction, profile)
 
   in_one_pass = profile.start_time + (Int(last) - first).abs() * safe_pace(firings, profile)
   expect watch.elapsed <= in_one_pass
@@ -142,6 +156,41 @@ test "a line is no slower than one pass, and crosses no gap that would be quicke
     // A pace is a whole number, so it may have been rounded up by less than 1.
     expect steps * (pace - 1) < to_skip
   }
+}
+
+// Two passes at one pace are only parted by a gap that's no quicker to cross, or if crossing it
+// would fire a pin early. And none goes slower than its own pins call for.
+fn check_no_needless_stop(firings: [Firing], direction: Direction, profile: Profile) {
+  passes = time_line(firings, direction, profile).passes
+  for at, (pace, later) in passes {
+    expect pace == profile.fastest_pace or not pins_recover(later, pace - 1, profile.recovery)
+    if passes.get(at - 1) is some((earlier_pace, earlier)) and earlier_pace == pace {
+      steps = (Int(later[0].position) - earlier[earlier.size - 1].position).abs()
+      to_skip = max(steps * profile.move_pace + profile.start_time, profile.recovery)
+      expect steps * pace >= to_skip or not pins_recover(earlier + later, pace, profile.recovery)
+    }
+  }
+}
+
+test "no gap is skipped at a loss between two passes at the same pace" (
+  clusters: Clusters,
+  direction: Direction,
+  figures: Figures,
+) {
+  for profile in [Profile {}, figures.profile()] {
+    check_no_needless_stop(line_of(clusters, direction), direction, profile)
+  }
+}
+
+// A pin of this printer takes up to six columns to recover, so it matters across several gaps.
+test "nor in any short line, where a pin's recovery reaches across the gaps" {
+  profile = Profile { start_time: each(0, 3000), recovery: 2400 }
+  var strokes = List<Stroke>()
+  for _ in 0..4 {
+    strokes.push(Stroke { columns_on: each(1, 2, 3, 5), pins: each(1, 2, 4) })
+  }
+
+  check_no_needless_stop(firings_of(strokes, :rightward), :rightward, profile)
 }
 
 // A ledger's rules, at columns 40, 80 and so on to 920, with two more dots in the top row.
