@@ -37,7 +37,9 @@
 - A pass is delayed if the head needn't cool below the profile's `resume_heat` to let it through.
   Otherwise it's split between two columns, and its parts go in the same direction.
 - A gap in a line is skipped if moving and starting again, with any wait for the pins, is quicker
-  than crossing it at the pace that the dots around it call for.
+  than crossing it at the slowest pace that's called for between the nearest gaps that are worth
+  skipping at any pace. But two passes that go at the same pace aren't parted by a gap that's quicker
+  to cross at that pace, unless heat or recovery calls for it.
 - The parts of a split pass keep the pace of the whole. Each pass waits until all nine pins have
   recovered, even if it uses none that the last one did.
 - Travel is made least for each form by itself, without a look at the next. A tie goes rightward.

@@ -243,8 +243,10 @@ No real printer has been tried, and no real power cut.
 - Each form is ejected before the next is loaded, and no pass is blank.
 - The wording of a report.
 - The economy of the work. Blank rows and margins are skipped, and so is a gap when that saves time.
-  Dots with no such gap between them go at the fastest pace that's safe for them all. A rest for
-  heat is no longer than it must be. Nothing says that a form takes the least time that it could.
+  Two passes at the same pace aren't parted by a gap that's quicker to cross, unless heat or recovery
+  calls for it. Dots with no skipped gap between them go at the fastest pace that's safe for them
+  all. A rest for heat is no longer than it must be. Nothing says that a form takes the least time
+  that it could.
 - The reason that's given for refusing a picture, and what `Bitmap.picture` draws.
 - The queue's disk: that a change lasts and is whole, the lock, the noticing of damage or of a
   moved folder or lock file, that stray files do no harm, the deleting of dots after a stop, and the

@@ -1,5 +1,5 @@
 // Decides how fast the carriage crosses a line.
-import ../printer { Direction, Firing, Pace, Profile, steps_per_column }
+import ../printer { Direction, Firing, Pace, Profile, pin_count, steps_per_column }
 import ./model { apart, is_in_order, lets_pins_recover }
 
 type Steps = Int where 0 <= it < 1 << 16
@@ -31,6 +31,31 @@ pub fn count_before_gap(firings: [Firing], pace: Pace, profile: Profile) -> Size
   }
 
   firings.size
+}
+
+// Returns how many firings go in the first run of a stretch whose pins call for `slowest`.
+//
+// The stretch falls into pieces at the gaps that are worth skipping at that pace. But a piece may
+// go faster by itself, and then it takes in the next ones for as long as they go at its pace too.
+pub fn count_in_run(firings: [Firing], slowest: Pace, profile: Profile) -> Size {
+  proved require is_spaced(firings)
+  claim min(1, firings.size) <= result <= firings.size
+
+  var size = count_before_gap(firings, slowest, profile)
+  if size == firings.size { return size }
+  pace = safe_pace(firings[..size], profile)
+  while size < firings.size {
+    if is_worth_skipping(distance(firings[size - 1], firings[size]), pace, profile) { break }
+    end = size + count_before_gap(firings[size..], slowest, profile)
+    if safe_pace(firings[size..end], profile) != pace { break }
+
+    // A pin has to recover across the gap too. Among any ten firings some pin fires twice, so no
+    // repeat from further back can be the closest.
+    if safe_pace(firings[max(size - pin_count, 0)..end], profile) != pace { break }
+    size = end
+  }
+
+  size
 }
 
 // To skip a gap is to stop, move and start again, and the new pass waits for every pin to recover.

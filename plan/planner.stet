@@ -12,7 +12,7 @@ import ./model {
   Sheet, State, apart, are_on_rail, hits, is_copy, is_in_order, is_unknown, lets_pins_recover,
   level_after, stays_cool, times_struck, unknown, wanted,
 }
-import ./pace { count_before_gap, order_gives_spacing, safe_pace }
+import ./pace { count_before_gap, count_in_run, order_gives_spacing, safe_pace }
 import ./route { choose_directions }
 
 // What's known of the head. The real one is never hotter than `heat`, and all its pins will be
@@ -100,7 +100,7 @@ fn Head.print_line(edit self, firings: [Firing], direction: Direction, edit link
       pace = safe_pace(firings[done..stretch_end], link.profile)
     }
 
-    size = count_before_gap(firings[done..stretch_end], pace, link.profile)
+    size = count_in_run(firings[done..stretch_end], pace, link.profile)
     @print_run(firings[done..done + size], direction, edit link)
     proof hits_add_up(firings, done, done + size, direction, link.profile.offset)
     done += size
