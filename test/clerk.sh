@@ -55,3 +55,25 @@ refused "the queue is damaged" damaged 1042 1043
 echo "rice, tea, kerosene" >shopping
 refused "there's something else in the queue's place" shopping 1042
 [ "$(cat shopping)" = "rice, tea, kerosene" ]
+
+# While a program waits for the clerk, its folder is swapped for a copy, or its lock file deleted. A
+# second program finishes the work, and then the first changes nothing.
+for meddling in "mv open aside && cp -R aside open" "rm open/dotmatrix.lock"; do
+  rm -rf open aside
+  exec 3>&- 4<&-
+  ./clerk open 1042 1043 <keys >screen 2>first_err &
+  first=$!
+  exec 3>keys 4<screen
+  read -r -t 60 line <&4
+  read -r -t 60 line <&4
+  eval "$meddling"
+  echo | ./clerk open 1042 1043 | tail -n 1 >out
+  [ "$(cat out)" = "  Receipt 1043: complete, 1 voided" ]
+
+  before=$(cksum open/*)
+  printf '\n\n' >&3
+  if wait "$first"; then echo "went on after: $meddling" >&2; exit 1; fi
+  first=
+  grep -qF "was moved, replaced or deleted" first_err
+  [ "$(cksum open/*)" = "$before" ]
+done
