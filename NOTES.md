@@ -1,11 +1,7 @@
 # Notes
 
 ## Open questions
-- **Should an urgent form print while another is spoiled?** It can be put ahead of the spoiled one,
-  but printing is still refused until that copy is voided. So the customer waits for that much.
-- **Is it right that putting a form next never makes it wait again?** The ticket says that the form
-  "waits there", but for a complete or spoiled form that would break rule 7. So a complete one is
-  refused, and a spoiled one moves but stays spoiled.
+None.
 
 ## Rules that must always hold
 1. Every dot that I ask for on a completed form is struck exactly once, and no other dot is.
