@@ -33,15 +33,14 @@ None.
 - A pass is delayed if the head needn't cool below the profile's `resume_heat` to let it through.
   Otherwise it's split between two columns, and its parts go in the same direction.
 - A gap in a line is skipped if moving and starting again, with any wait for the pins, is quicker
-  than crossing it at the slowest pace that's called for between the nearest gaps that are worth
-  skipping at any pace. But two passes that go at the same pace aren't parted by a gap that's quicker
-  to cross at that pace, unless heat or recovery calls for it.
+  than crossing it at the slowest pace that its stretch calls for. A stretch ends at a gap that's
+  worth skipping at any pace. But two passes that go at the same pace aren't parted by a gap that's
+  quicker to cross at that pace, unless heat or recovery calls for it.
 - The parts of a split pass keep the pace of the whole. Each pass waits until all nine pins have
   recovered, even if it uses none that the last one did.
 - Travel is made least for each form by itself, without a look at the next. A tie goes rightward.
 - A form is spoiled as soon as a pass of it has been sent, and until its last pass is confirmed. So
-  a spoiled copy may look blank, or whole. A pass counts as sent even if a cancel keeps it from the
-  printer, since the driver gets the same answer either way.
+  a spoiled copy may look blank, or whole.
 - A form whose passes were all confirmed is complete, even if a fault then stops it being ejected.
 - A late, canceled or garbled answer stops the batch as a power dip does, as the fault `no_answer`.
 - A form with no dots still uses a sheet. A form is too large if its bitmap is, even where the part

@@ -115,10 +115,11 @@ to the printer, and the change was made in full or not at all. The queue has the
 every call fails with `closed`, so open it again and read its list.
 
 A cancel or a deadline stops `print` at the printer's next command, with the report that
-`driver.print` would give. The list agrees with it, and the queue stays open. For that, the printer's
-last answer and the saves that follow it have to be over within 5 seconds of the cancel. Any later,
-the call can fail as if the disk had, and leave a finished or blank form listed as spoiled. A cancel
-of any other call can close the queue too, with its change made in full or not at all.
+`driver.print` would give. If that command is a pass, it counts as sent, and its form is spoiled.
+The list agrees with the report, and the queue stays open. For that, the printer's last answer and
+the saves that follow it have to be over within 5 seconds of the cancel. Any later, the call can
+fail as if the disk had, and leave a finished or untouched form listed as spoiled. A cancel of any
+other call can close the queue too, with its change made in full or not at all.
 
 A queue that was saved by a release without `put_next` still opens. Don't go back to such a release,
 since it would refuse a queue that this one has saved as `damaged`.
@@ -130,9 +131,9 @@ again, wherever it now is. A queue that lacks only dotmatrix.lock opens with all
 
 The folder is left as a stop would leave it. So a form that was being struck is finished on paper,
 but listed as spoiled. The queue looks before and after each save, which leaves two limits:
-- If it happens in the middle of a save or an opening, the call fails, but the rest of its work may
-  go to whatever is then in the folder's place. A queue there, or one that a second program has just
-  opened, can be damaged, or lose or repeat a form.
+- If it happens in the middle of a save or an opening, the rest of that work may go to whatever is
+  then in the folder's place, before the queue notices. A queue there, or one that a second program
+  has just opened, can be damaged, or lose or repeat a form.
 - If the same folder or file is put back before the queue next looks, nothing is noticed.
 
 ### If the queue is damaged
@@ -243,10 +244,10 @@ No real printer has been tried, and no real power cut.
 - Each form is ejected before the next is loaded, and no pass is blank.
 - The wording of a report.
 - The economy of the work. Blank rows and margins are skipped, and so is a gap when that saves time.
-  Two passes at the same pace aren't parted by a gap that's quicker to cross, unless heat or recovery
-  calls for it. Dots with no skipped gap between them go at the fastest pace that's safe for them
-  all. A rest for heat is no longer than it must be. Nothing says that a form takes the least time
-  that it could.
+  Two passes at the same pace aren't parted by a gap that's quicker to cross, unless heat or
+  recovery calls for it. Dots with no skipped gap between them go at the fastest pace that's safe
+  for them all. A rest for heat is no longer than it must be. Nothing says that a form takes the
+  least time that it could.
 - The reason that's given for refusing a picture, and what `Bitmap.picture` draws.
 - The queue's disk: that a change lasts and is whole, the lock, the noticing of damage or of a
   moved folder or lock file, that stray files do no harm, the deleting of dots after a stop, and the
