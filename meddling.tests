@@ -1,54 +1,19 @@
 // Meddles with the folder of a queue that's open, as a person or another program might.
 import file_details
-import grants
 import io
 import sim
 import system { FakeDisk }
-import ./dotmatrix { Bitmap, Driver, Form, Profile, Stopped }
+import ./dotmatrix { Driver, Form, Stopped }
 import ./printer { Command, Printer }
 import ./queue { Queue, QueueError, Refused }
-import ./samples { Recorder, shown, struck_dots }
+import ./queue_tests/helpers/fixtures { forms, open, print_all, queue_of, sheets_of, shown }
+import ./samples { Recorder }
 import ./simulator { Simulator }
 
 with Fs, Disk, FileInfo, FileControl = FakeDisk.new()
 
-// The usual printer, with paper that's quick to look over.
-const paper = Profile { columns: 4, rows: 10 }
-
 const was_moved = "the queue's folder or its lock file was moved, replaced or deleted, "
   + "so the queue has to be opened again"
-
-fn open(folder: Path = "q") -> Queue { Queue.open(grants.writable(folder), paper) }
-
-// A form's sheets are known by the column of its two dots.
-fn form_in(column: Int, name: Str) -> Form {
-  var dots = Bitmap.blank(4, 10)
-  for row in [0, 9] { dots.set(column, row) }
-  Form { name, dots }
-}
-
-fn queue_of(names: Str) -> Queue {
-  var queue = open()
-  queue.add(names.words().map(name => form_in(name[0] - 'A', name)))
-  queue
-}
-
-// Gives the column of each sheet's two dots, a - if it's blank, or else a ?.
-fn sheets_of(simulator: Simulator) -> Text {
-  simulator.sheets
-    .map(sheet => {
-      column = [0, 1, 2, 3].find_where(at => sheet == form_in(at, "").dots)
-      if column is some(at) { "{at}" } else if struck_dots(sheet).is_empty() { "-" } else { "?" }
-    })
-    .join(" ")
-}
-
-// Prints the waiting forms, and returns their sheets.
-fn print_all(edit queue: Queue) -> Text {
-  var driver = Driver.new(paper), simulator = Simulator.new(paper)
-  with Printer = edit simulator { queue.print(edit driver) }
-  sheets_of(simulator)
-}
 
 type Meddling =
   | move
@@ -106,12 +71,7 @@ fn Visit.make(edit self) {
 }
 
 // A printer that has the visit made during one of its commands.
-type Desk {
-  at: Int,
-  visit: Visit,
-  simulator: Simulator = Simulator.new(paper),
-  sent: List<Text> = [],
-}
+type Desk { at: Int, visit: Visit, simulator: Simulator = Simulator.new(), sent: List<Text> = [] }
 
 Desk is Printer {
   fn run(edit self, command: Command) -> Printer.run {
@@ -123,32 +83,32 @@ Desk is Printer {
 
 // Returns what the clerk is told. Command 0 is :home, and then A has 1 to 5, and B has 6 to 11.
 fn Desk.print(edit self, edit queue: Queue) -> Text {
-  var driver = Driver.new(paper)
+  var driver = Driver.new()
   with Printer = edit self { queue.print(edit driver) } catch problem { return "{problem}" }
   "done"
 }
 
 test "a queue whose folder was moved adds nothing to a new queue in its place" {
   var first = queue_of("A B")
-  expect print_all(edit first) == "0 1"
+  expect print_all(edit first) == "A B"
   io.rename("q", "q.aside")
   var second = open()
-  second.add([form_in(0, "X")])
+  second.add(forms("X"))
   second.close()
 
-  expect first.add([form_in(1, "Y")]) fails QueueError(problem) and "{problem}" == was_moved
+  expect first.add(forms("Y")) fails QueueError(problem) and "{problem}" == was_moved
   expect first.list() fails :closed
   var again = open()
-  expect shown(again) == "X waiting" and print_all(edit again) == "0"
+  expect shown(again) == "X waiting" and print_all(edit again) == "X"
   expect shown(open("q.aside")) == "A complete, B complete"
 }
 
 test "nor to an empty folder in its place" {
   var first = queue_of("A B")
-  expect print_all(edit first) == "0 1"
+  expect print_all(edit first) == "A B"
   io.rename("q", "q.aside")
   io.make_folders("q")
-  expect first.add([form_in(1, "Y")]) fails QueueError(problem) and "{problem}" == was_moved
+  expect first.add(forms("Y")) fails QueueError(problem) and "{problem}" == was_moved
   expect io.list_names("q").is_empty()
 }
 
@@ -156,12 +116,12 @@ test "a form isn't printed twice if a copy takes its folder's place during its l
   var first = queue_of("A")
   var desk = Desk { at: 1, visit: Visit { meddling: :replace_with_copy, second_adds: [] } }
   expect desk.print(edit first) == was_moved and desk.sent == ["home", "load"]
-  expect sheets_of(desk.simulator) == "-" and desk.visit.sheets == "0"
+  expect sheets_of(desk.simulator) == "-" and desk.visit.sheets == "A"
   expect shown(open()) == "A complete"
 }
 
 fn any_visit() -> Visit {
-  second_adds: List<Form>? = if each(false, true) { [form_in(3, "X")] } else { none }
+  second_adds: List<Form>? = if each(false, true) { forms("X") } else { none }
   Visit { meddling: each(Meddling.all), second_adds }
 }
 
@@ -176,9 +136,9 @@ fn Visit.check_unharmed(self, first: Queue, first_sheets: Str) {
 type Call = add | print | void | remove | put_next
 
 fn make(call: Call, edit queue: Queue) {
-  var driver = Driver.new(paper)
+  var driver = Driver.new()
   match call {
-    :add => queue.add([form_in(3, "Y")])
+    :add => queue.add(forms("Y"))
     :print => queue.print(edit driver)
     :void => queue.mark_voided("A")
     :remove => queue.remove("B")
@@ -188,7 +148,7 @@ fn make(call: Call, edit queue: Queue) {
 
 test "after any meddling, any call that would change the queue fails and does no harm" {
   var first = queue_of("A B C"), visit = any_visit(), call = each(Call.all)
-  var driver = Driver.new(paper), simulator = Simulator.new(paper)
+  var driver = Driver.new(), simulator = Simulator.new()
   if call is :void {
     simulator.fail_after(5, :paper_out)
     with Printer = edit simulator { expect first.print(edit driver) fails Stopped(_) }
@@ -241,10 +201,10 @@ fn long_file() -> List<u8> { List.filled(500, u8('x')) }
 test "a long file with the name of the queue's next one doesn't stop an add from lasting" {
   var queue = queue_of("A")
   Fs.write_file(each("q/3.dots", "q/4.list", "q/dotmatrix.draft"), long_file())
-  queue.add([form_in(1, "B")])
+  queue.add(forms("B"))
   queue.close()
   queue = open()
-  expect shown(queue) == "A waiting, B waiting" and print_all(edit queue) == "0 1"
+  expect shown(queue) == "A waiting, B waiting" and print_all(edit queue) == "A B"
 }
 
 test "nor a move" {
@@ -253,7 +213,7 @@ test "nor a move" {
   queue.put_next("B")
   queue.close()
   queue = open()
-  expect shown(queue) == "B waiting, A waiting" and print_all(edit queue) == "1 0"
+  expect shown(queue) == "B waiting, A waiting" and print_all(edit queue) == "B A"
 }
 
 // A link leads to a file that the queue needs.
@@ -281,8 +241,8 @@ test "whatever strays arrive at whatever moment, every change succeeds and lasts
   has_succeeded = at_any_disk_call(
     () => {
       var queue = open()
-      expect print_all(edit queue) == "0"
-      queue.add([form_in(1, "B"), form_in(2, "C")])
+      expect print_all(edit queue) == "A"
+      queue.add(forms("B C"))
       queue.put_next("C")
       queue.remove("A")
     },
@@ -291,23 +251,23 @@ test "whatever strays arrive at whatever moment, every change succeeds and lasts
 
   expect has_succeeded
   var queue = open()
-  expect shown(queue) == "C waiting, B waiting" and print_all(edit queue) == "2 1"
+  expect shown(queue) == "C waiting, B waiting" and print_all(edit queue) == "C B"
 }
 
 test "a stray folder with files in it is kept, and only fails the change that needs its name" {
   var queue = queue_of("A")
   name = each("3.dots", "4.list", "dotmatrix.draft")
   Fs.write_file("q/{name}/shopping.txt", "rice")
-  expect queue.add([form_in(1, "B")]) fails QueueError.not_saved(_)
+  expect queue.add(forms("B")) fails QueueError.not_saved(_)
   expect shown(open()) == "A waiting" and Fs.files.has("q/{name}/shopping.txt")
 }
 
 // The paper runs out at B's first pass, and then the queue is closed and its lock file deleted.
 fn spoil_b_and_delete_lock() {
-  var queue = queue_of("A B"), driver = Driver.new(paper), simulator = Simulator.new(paper)
+  var queue = queue_of("A B"), driver = Driver.new(), simulator = Simulator.new()
   simulator.fail_after(18, :paper_out)
   with Printer = edit simulator { expect queue.print(edit driver) fails Stopped(_) }
-  expect sheets_of(simulator) == "0 -"
+  expect sheets_of(simulator) == "A -"
   queue.close()
   meddle(:delete_lock)
 }
@@ -332,13 +292,13 @@ test "if the lock file is deleted during a load, only the second program goes on
   visit = Visit { meddling: each(Meddling.delete_lock, :remake_lock), second_adds: [] }
   var desk = Desk { at: 1, visit }
   expect desk.print(edit first) == was_moved
-  expect sheets_of(desk.simulator) == "-" and desk.visit.sheets == "0"
+  expect sheets_of(desk.simulator) == "-" and desk.visit.sheets == "A"
   expect shown(open()) == "A complete"
 }
 
 // Opens the queue and prints what it can, and then notes the sheets in a file.
 fn print_to(record: Str) {
-  var driver = Driver.new(paper), simulator = Simulator.new(paper)
+  var driver = Driver.new(), simulator = Simulator.new()
   with Printer = edit simulator {
     var queue = open()
     queue.print(edit driver)

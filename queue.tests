@@ -1,51 +1,16 @@
 import codec
-import grants
 import sim
 import system { FakeDisk }
 import tasks
 import ./bitmap { Bitmap }
 import ./printer { Command, Printer }
-import ./samples { Figures, Recorder, Sketch, shown, struck_dots }
+import ./queue_tests/helpers/fixtures {
+  after_stop, count_files, delete_lock, forms, open, queue_of, sheets_of, shown, wide,
+}
+import ./samples { Figures, Recorder, Sketch, struck_dots }
 import ./simulator { Simulator }
 
 with Fs, Disk, FileInfo, FileControl = FakeDisk.new()
-
-fn open() -> Queue { Queue.open(grants.writable("queue")) }
-
-// Each takes five commands: load, pass, feed 9, pass, eject.
-fn forms(names: Str) -> List<Form> {
-  dots = Bitmap.from_picture(["#", "", "", "", "", "", "", "", "", "#"])
-  names.words().map(name => Form { name, dots })
-}
-
-// These can be told apart on paper, as A's dots are in column 0, B's in column 1, and so on. All
-// but A need a move between their load and their first pass.
-fn lettered(names: Str) -> List<Form> {
-  names.words().map(name => {
-    var dots = Bitmap.blank(4, 10)
-    for row in [0, 9] { dots.set(name[0] - 'A', row) }
-    Form { name, dots }
-  })
-}
-
-fn wide() -> Form { Form { name: "W", dots: Bitmap.blank(961, 1) } }
-
-fn queue_of(batch: [Form]) -> Queue {
-  var queue = open()
-  queue.add(batch)
-  queue
-}
-
-// Halts the computer, which loses all that wasn't synced, and opens the queue again.
-fn after_stop(take queue: Queue) -> Queue {
-  queue.close()
-  Disk.restart(0)
-  open()
-}
-
-fn dots_files() -> List<Text> {
-  Fs.files.keys().filter(name => name.ends_with(".dots")).sorted()
-}
 
 // What happens during one command. A stop cuts the power of the disk too.
 type Trouble = stop | paper_out | power_dip | disk_fills
@@ -77,7 +42,7 @@ Desk is Printer {
 }
 
 // Prints with a new driver, and returns what the clerk is told. Command 0 is :home, and then A, B
-// and C have 1 to 5, 6 to 10 and 11 to 15.
+// and C have 1 to 5, 6 to 11 and 12 to 17.
 fn Desk.print(edit self, edit queue: Queue, trouble: (Int, Trouble)? = none) -> Text {
   (@sent, @trouble) = ([], trouble)
   var driver = Driver.new()
@@ -85,27 +50,13 @@ fn Desk.print(edit self, edit queue: Queue, trouble: (Int, Trouble)? = none) -> 
   "done"
 }
 
-// Gives the letter of the form that each sheet is a whole copy of, a - if it's blank, or else a ?.
-fn Desk.sheets(self) -> Text {
-  known = lettered("A B C D") + [Form { name: "-", dots: Bitmap.blank(0, 0) }]
-  @simulator.sheets
-    .map(sheet => known.first_where(form => is_copy_of(form, sheet))?.name else "?")
-    .join(" ")
-}
-
-// This is much quicker than looking for the sheet's dots one by one.
-fn is_copy_of(form: Form, sheet: Bitmap) -> Bool {
-  var expected = Bitmap.blank(sheet.width, sheet.height)
-  for (column, row) in struck_dots(form.dots) { expected.set(column, row) }
-  sheet == expected
-}
+fn Desk.sheets(self) -> Text { sheets_of(@simulator) }
 
 test "the first opening makes an empty queue, in a new folder or an empty one" {
-  if each(false, true) { Fs.folders["queue"] = true }
+  if each(false, true) { Fs.folders["q"] = true }
   expect open().list().is_empty()
   Disk.restart(0)
-  expect Fs.files.keys().sorted()
-    == ["queue/0.list", "queue/dotmatrix.lock", "queue/dotmatrix.progress"]
+  expect Fs.files.keys().sorted() == ["q/0.list", "q/dotmatrix.lock", "q/dotmatrix.progress"]
   expect open().list().is_empty()
 }
 
@@ -118,27 +69,27 @@ test "a second opening is refused until the first is closed" {
 }
 
 test "a shopping list at the queue's place, or in its folder, is refused and left as it is" {
-  Fs.write_file(each("queue", "queue/shopping.txt", "queue/0.list"), each("rice\ntea\n", ""))
+  Fs.write_file(each("q", "q/shopping.txt", "q/0.list"), each("rice\ntea\n", ""))
   before = copy Fs.files
   expect open() fails :not_a_queue
   expect Fs.files == before
 }
 
 test "forms that were added are waiting after a stop, in order" {
-  var queue = after_stop(queue_of(forms("C A")))
+  var queue = after_stop(queue_of("C A"))
   queue.add([])
   queue.add(forms("B"))
   expect shown(after_stop(queue)) == "C waiting, A waiting, B waiting"
 }
 
 test "a batch is refused for its first form that's too large, or else its first repeated name" {
-  var queue = queue_of(forms("A B C"))
+  var queue = queue_of("A B C")
   before = copy Fs.files
   expect queue.add(forms("D C A")) fails Refused.duplicate("C")
   expect queue.add(forms("D E E A")) fails Refused.duplicate("E")
   long = Form { name: "L", dots: Bitmap.blank(1, 793) }
-  expect queue.add(forms("A") + [wide(), long]) fails TooLarge { at: 1, name: "W" }
-  expect queue.add([long, wide()]) fails TooLarge { at: 0, name: "L" }
+  expect queue.add(forms("A") + [wide("W"), long]) fails TooLarge { at: 1, name: "W" }
+  expect queue.add([long, wide("W")]) fails TooLarge { at: 0, name: "L" }
   expect Fs.files == before and shown(queue) == "A waiting, B waiting, C waiting"
 }
 
@@ -155,12 +106,13 @@ test "a name can be any text, and only an exact repeat is refused" {
     "A\nB",
     "A".repeat(5000),
   ]
-  queue = queue_of(names.map(name => Form { name, dots: Bitmap.blank(960, 792) }))
+  var queue = open()
+  queue.add(names.map(name => Form { name, dots: Bitmap.blank(960, 792) }))
   expect after_stop(queue).list().map(form => form.name) == names
 }
 
 test "an add that can't be saved closes the queue, and leaves nothing behind" {
-  var queue = queue_of(forms("A"))
+  var queue = queue_of("A")
   before = copy Fs.files
   Fs.syncs_before_failure = each(0..5)
   expect queue.add(forms("B C")) fails QueueError.not_saved(_)
@@ -171,12 +123,12 @@ test "an add that can't be saved closes the queue, and leaves nothing behind" {
 }
 
 test "a queue with any byte changed, or any file cut, grown or lost, is refused and left as it is" {
-  queue_of(forms("A B")).close()
+  queue_of("A B").close()
   has_lock = each(true, false)
-  if not has_lock { _ = Fs.files.swap_remove("queue/dotmatrix.lock") }
+  if not has_lock { delete_lock() }
   whole = copy Fs.files
   for name, contents in whole {
-    if name == "queue/dotmatrix.lock" { continue }
+    if name == "q/dotmatrix.lock" { continue }
     var versions: List<List<u8>?> = [none, contents + [0]]
     for at, byte in contents {
       versions.push(copy contents[..at])
@@ -191,8 +143,8 @@ test "a queue with any byte changed, or any file cut, grown or lost, is refused 
       }
 
       damaged = copy Fs.files
-      if has_lock or Fs.files.has("queue/dotmatrix.progress") {
-        expect open() fails QueueError.damaged(file) and "queue/{file}" == name
+      if has_lock or Fs.files.has("q/dotmatrix.progress") {
+        expect open() fails QueueError.damaged(file) and "q/{file}" == name
       } else {
         expect open() fails :not_a_queue
       }
@@ -207,27 +159,30 @@ test "a queue with any byte changed, or any file cut, grown or lost, is refused 
 }
 
 test "other files in a queue's folder are left alone" {
-  queue_of(forms("A")).close()
-  for name in [".DS_Store", "shopping.list", "7.txt"] { Fs.write_file("queue/{name}", "rice") }
+  queue_of("A").close()
+  for name in [".DS_Store", "shopping.list", "7.txt"] { Fs.write_file("q/{name}", "rice") }
   before = copy Fs.files
   expect shown(open()) == "A waiting" and Fs.files == before
 }
 
 test "each waiting form is printed once, and then no dots are kept" {
-  var queue = after_stop(queue_of(forms("A B C"))), desk = Desk {}
-  expect shown(queue) == "A waiting, B waiting, C waiting" and dots_files().size == 3
+  var queue = after_stop(queue_of("A B C")), desk = Desk {}
+  expect shown(queue) == "A waiting, B waiting, C waiting" and count_files(".dots") == 3
   expect desk.print(edit queue) == "done"
-  expect desk.sent.join(" ") == "home" + " load pass feed(9) pass eject".repeat(3)
+  expect desk.sent.join(" ")
+    == "home load pass feed(9) pass eject"
+      + " load move(1) pass feed(9) pass eject"
+      + " load move(5) pass feed(9) pass eject"
   expect shown(queue) == "A complete, B complete, C complete"
   expect desk.print(edit queue) == "done" and desk.sent.is_empty()
   queue.close()
   Disk.restart(0)
-  expect dots_files().is_empty() and shown(open()) == "A complete, B complete, C complete"
+  expect count_files(".dots") == 0 and shown(open()) == "A complete, B complete, C complete"
 }
 
 test "a stop partway through a form spoils it, and nothing is printed until it's voided" {
-  var queue = queue_of(forms("A B C")), desk = Desk {}
-  _ = desk.print(edit queue, (8, :stop))
+  var queue = queue_of("A B C"), desk = Desk {}
+  _ = desk.print(edit queue, (9, :stop))
   queue = after_stop(queue)
   expect shown(queue) == "A complete, B spoiled, C waiting"
   expect desk.print(edit queue) == "B has a spoiled copy, which has to be voided first"
@@ -236,23 +191,23 @@ test "a stop partway through a form spoils it, and nothing is printed until it's
 
   queue.mark_voided("B")
   queue = after_stop(queue)
-  expect desk.print(edit queue) == "done" and desk.sent.size == 11
+  expect desk.print(edit queue) == "done" and desk.sent.size == 13
   expect desk.simulator.sheets.map(sheet => struck_dots(sheet).size) == [2, 1, 2, 2]
   expect shown(queue) == "A complete, B complete (1 voided), C complete"
 }
 
 test "a stop during an eject or a load spoils nothing" {
   (command, expected) =
-    each((10, "A complete, B complete, C waiting"), (6, "A complete, B waiting, C waiting"))
+    each((11, "A complete, B complete, C waiting"), (6, "A complete, B waiting, C waiting"))
 
-  var queue = queue_of(forms("A B C")), desk = Desk {}
+  var queue = queue_of("A B C"), desk = Desk {}
   _ = desk.print(edit queue, (command, :stop))
   expect shown(after_stop(queue)) == expected
 }
 
 test "the queue remembers a spoiled copy, and a report covers just its own call" {
-  var queue = queue_of(forms("A B C")), desk = Desk {}
-  expect desk.print(edit queue, (7, :paper_out))
+  var queue = queue_of("A B C"), desk = Desk {}
+  expect desk.print(edit queue, (8, :paper_out))
     == "the paper ran out: void the spoiled copy of B, and print again from that form"
   expect shown(queue) == "A complete, B spoiled, C waiting"
   queue = after_stop(queue)
@@ -267,7 +222,7 @@ test "the queue remembers a spoiled copy, and a report covers just its own call"
   expect queue.mark_voided("B") fails Refused.not_spoiled("B")
   expect shown(queue) == "A complete, B waiting (1 voided), C waiting"
 
-  _ = desk.print(edit queue, (2, :paper_out))
+  _ = desk.print(edit queue, (3, :paper_out))
   queue.mark_voided("B")
   expect shown(queue) == "A complete, B waiting (2 voided), C waiting"
 }
@@ -278,7 +233,7 @@ test "nothing more is sent once the disk takes no writes" {
     (1, "home load", "A waiting, B waiting, C waiting"),
   )
 
-  var queue = queue_of(forms("A B C")), desk = Desk {}
+  var queue = queue_of("A B C"), desk = Desk {}
   expect desk.print(edit queue, (command, :disk_fills)).starts_with("the queue couldn't be saved")
   expect desk.sent.join(" ") == sent
   Fs.fullness = :not_full
@@ -289,7 +244,8 @@ test "nothing more is sent once the disk takes no writes" {
 
 test "a form with no dots uses a sheet, and a stop never spoils it" {
   blank = Form { name: "A", dots: each(Bitmap.blank(0, 0), Bitmap.blank(0, 5), Bitmap.blank(9, 9)) }
-  var queue = queue_of([blank]), desk = Desk {}
+  var queue = open(), desk = Desk {}
+  queue.add([blank])
   Fs.power_loss_after = each(0..8)
   _ = desk.print(edit queue)
   queue = after_stop(queue)
@@ -298,9 +254,9 @@ test "a form with no dots uses a sheet, and a stop never spoils it" {
 }
 
 test "dots that are damaged while the queue is open aren't printed" {
-  var queue = queue_of(forms("A B C")), desk = Desk {}
+  var queue = queue_of("A B C"), desk = Desk {}
   at = each(0..20)
-  Fs.files["queue/1.dots"][at] ^= 1
+  Fs.files["q/1.dots"][at] ^= 1
   before = copy Fs.files
   expect desk.print(edit queue) == "the queue is damaged: 1.dots is missing or has been changed"
   expect queue.add(forms("D")) fails QueueError.closed
@@ -309,11 +265,11 @@ test "dots that are damaged while the queue is open aren't printed" {
 
 test "a waiting form that's larger than the driver's paper stops the printing before it starts"
     with Printer = Recorder {} {
-  var queue = Queue.open(grants.writable("queue"), Profile { columns: 961 })
+  var queue = open(profile: Profile { columns: 961 })
   var wide_driver = Driver.new(Profile { columns: 961 }), driver = Driver.new()
-  queue.add([Form { ..wide(), name: "V" }])
+  queue.add([wide("V")])
   queue.print(edit wide_driver)
-  queue.add(forms("A") + [wide()])
+  queue.add(forms("A") + [wide("W")])
   expect queue.print(edit driver) fails TooLarge { at: 1, name: "W" }
   expect Printer.sent == ["home", "load", "eject"]
   expect shown(queue) == "V complete, A waiting, W waiting"
@@ -336,7 +292,7 @@ Faulty is Printer {
 
 // The queue starts with a complete form, which a report mustn't count.
 fn compare_with_direct(batch: [Form], profile: Profile, at: Int, fault: Fault) {
-  var queue = queue_of(forms("Earlier")), desk = Desk {}
+  var queue = queue_of("E"), desk = Desk {}
   expect desk.print(edit queue) == "done"
   queue.add(batch)
 
@@ -414,7 +370,7 @@ fn report_of(
 
 // With A and B, command 4 is A's last pass, and 7 is the move before B's first.
 test "a cancel during a last pass that's confirmed, or before a first pass, spoils nothing" {
-  var queue = queue_of(lettered("A B")), driver = Driver.new(), desk = Desk {}
+  var queue = queue_of("A B"), driver = Driver.new(), desk = Desk {}
   with Printer = each(Slow { at: 4, confirms: true }, Slow { at: 7, confirms: false }) {
     report = try report_of(each(Ending.all), 1m, () => queue.print(edit driver))
     expect "{report}" == "the printer didn't answer: nothing is spoiled, so print again from B"
@@ -430,7 +386,8 @@ fn compare_cancel_with_direct(batch: [Form], profile: Profile, slow: Slow, endin
   var driver = Driver.new(profile), direct = copy slow
   expected = with Printer = edit direct { report_of(ending, 1h, () => driver.print(batch)) }
 
-  var queue = queue_of(batch), queued = copy slow
+  var queue = open(), queued = copy slow
+  queue.add(batch)
   driver = Driver.new(profile)
   report = with Printer = edit queued { report_of(ending, 1h, () => queue.print(edit driver)) }
   expect queued.recorder.sent == direct.recorder.sent and report == expected
@@ -439,7 +396,7 @@ fn compare_cancel_with_direct(batch: [Form], profile: Profile, slow: Slow, endin
 
 test "a cancel at any command is reported as it is without a queue, and the list agrees" {
   slow = Slow { at: each(0..12), confirms: each(true, false), lateness: each(0ms, 4500ms) }
-  compare_cancel_with_direct(lettered("A B"), Profile {}, slow, each(Ending.all))
+  compare_cancel_with_direct(forms("A B"), Profile {}, slow, each(Ending.all))
 }
 
 test "so is a cancel at any command of any batch" (
@@ -454,7 +411,7 @@ test "so is a cancel at any command of any batch" (
 }
 
 test "an answer that comes over 5 s after a cancel closes the queue, and frees no form for a copy" {
-  var queue = queue_of(lettered("A B")), driver = Driver.new()
+  var queue = queue_of("A B"), driver = Driver.new()
   with Printer = Slow { at: 4, confirms: true, lateness: 5100ms } {
     expect report_of(
       each(Ending.all),
@@ -470,7 +427,7 @@ test "an answer that comes over 5 s after a cancel closes the queue, and frees n
 // past its end, so none is missed.
 test "a cancel while the disk is busy leaves the queue open, and its list agrees with the passes"
     with Printer = Recorder {} {
-  var queue = queue_of(lettered("A B")), driver = Driver.new()
+  var queue = queue_of("A B"), driver = Driver.new()
   (ending, moment) = (each(Ending.all), each(0..=200))
   report = report_of(ending, Duration.from_ms(moment), () => queue.print(edit driver))
   if moment is 0 | 200 { expect (report is none) == (moment == 200) }
@@ -486,11 +443,11 @@ test "a cancel while the disk is busy leaves the queue open, and its list agrees
 }
 
 test "a complete form keeps its name until it's removed" {
-  var queue = queue_of(forms("A B C")), desk = Desk {}
+  var queue = queue_of("A B C"), desk = Desk {}
   expect desk.print(edit queue) == "done"
   expect queue.add(forms("D A")) fails Refused.duplicate("A")
   expect queue.add(forms("D D")) fails Refused.duplicate("D")
-  expect queue.add(forms("A") + [wide()]) fails TooLarge { at: 1, name: "W" }
+  expect queue.add(forms("A") + [wide("W")]) fails TooLarge { at: 1, name: "W" }
   expect queue.remove("D") fails Refused.unknown("D")
   queue.remove("A")
   queue.add(forms("D A"))
@@ -499,38 +456,38 @@ test "a complete form keeps its name until it's removed" {
 
 test "removing a form leaves another one spoiled" {
   (name, expected) = each(("A", "B spoiled, C waiting"), ("C", "A complete, B spoiled"))
-  var queue = queue_of(forms("A B C")), desk = Desk {}
-  _ = desk.print(edit queue, (7, :paper_out))
+  var queue = queue_of("A B C"), desk = Desk {}
+  _ = desk.print(edit queue, (8, :paper_out))
   queue.remove(name)
   expect shown(queue) == expected
   expect shown(after_stop(queue)) == expected
 }
 
 test "removing the last waiting form leaves no dots, and forgets its voided copies" {
-  var queue = queue_of(forms("A B")), desk = Desk {}
-  _ = desk.print(edit queue, (7, :paper_out))
+  var queue = queue_of("A B"), desk = Desk {}
+  _ = desk.print(edit queue, (8, :paper_out))
   queue.mark_voided("B")
   queue.remove("B")
-  expect dots_files().is_empty()
+  expect count_files(".dots") == 0
   queue.add(forms("B"))
   expect shown(queue) == "A complete, B waiting"
 }
 
 test "a form that's put next is printed first, as it would be without a queue" {
-  var queue = queue_of(lettered("A B C")), driver = Driver.new()
+  var queue = queue_of("A B C"), driver = Driver.new()
   var queued = Recorder {}, direct = Recorder {}
   with Printer = edit queued { queue.put_next("C") }
   expect queued.sent.is_empty() and shown(queue) == "C waiting, A waiting, B waiting"
 
   with Printer = edit queued { queue.print(edit driver) }
   driver = Driver.new()
-  with Printer = edit direct { driver.print(lettered("C A B")) }
+  with Printer = edit direct { driver.print(forms("C A B")) }
   expect queued.sent == direct.sent
-  expect shown(queue) == "C complete, A complete, B complete" and dots_files().is_empty()
+  expect shown(queue) == "C complete, A complete, B complete" and count_files(".dots") == 0
 }
 
 test "the form that was put next last goes first, and new forms still go at the end" {
-  var queue = queue_of(lettered("A B C"))
+  var queue = queue_of("A B C")
   queue.put_next("C")
   queue.put_next("B")
   expect shown(queue) == "B waiting, C waiting, A waiting"
@@ -538,15 +495,15 @@ test "the form that was put next last goes first, and new forms still go at the 
   changes = Fs.changes_tried
   queue.put_next("B")
   expect shown(queue) == "B waiting, C waiting, A waiting" and Fs.changes_tried == changes
-  queue.add(lettered("D"))
+  queue.add(forms("D"))
   expect shown(queue) == "B waiting, C waiting, A waiting, D waiting"
 }
 
 test "a form that's put next goes behind the complete ones, and a report names it" {
-  var queue = queue_of(lettered("A B C")), desk = Desk {}
+  var queue = queue_of("A B C"), desk = Desk {}
   _ = desk.print(edit queue, (6, :paper_out))
   expect desk.sent.last() == "load"
-  queue.add(lettered("D"))
+  queue.add(forms("D"))
   queue.put_next("D")
   expect shown(queue) == "A complete, D waiting, B waiting, C waiting"
   expect desk.print(edit queue, (1, :power_dip))
@@ -557,7 +514,7 @@ test "a form that's put next goes behind the complete ones, and a report names i
 }
 
 test "a form keeps its count of voided copies, whether it's put next or passed" {
-  var queue = queue_of(lettered("A B C")), desk = Desk {}
+  var queue = queue_of("A B C"), desk = Desk {}
   _ = desk.print(edit queue, (2, :paper_out))
   queue.mark_voided("A")
   queue.put_next("C")
@@ -567,7 +524,7 @@ test "a form keeps its count of voided copies, whether it's put next or passed" 
 }
 
 test "only a name that's exactly one in the queue can be put next" {
-  var queue = queue_of(lettered("A B C"))
+  var queue = queue_of("A B C")
   name = each("D", "c", "C ", "")
   expect queue.put_next(name) fails Refused.unknown(refused) and refused == name
   expect shown(queue) == "A waiting, B waiting, C waiting"
@@ -575,7 +532,7 @@ test "only a name that's exactly one in the queue can be put next" {
 
 // The first moment is before the move and the last is past its end, so none is missed.
 test "a stop at any moment of a move leaves it whole or undone, and each form with its own dots" {
-  var queue = queue_of(lettered("A B C")), desk = Desk {}, was_made = true
+  var queue = queue_of("A B C"), desk = Desk {}, was_made = true
   moment = each(0..=16)
   (Fs.power_loss_after, Fs.garbles_torn_writes) = (moment, true)
   queue.put_next("C") catch QueueError(_) { was_made = false }
@@ -592,7 +549,7 @@ test "a stop at any moment of a move leaves it whole or undone, and each form wi
 }
 
 test "a move that can't be saved closes the queue, and isn't made" {
-  var queue = queue_of(lettered("A B C"))
+  var queue = queue_of("A B C")
   Fs.fullness = :full
   expect queue.put_next("C") fails QueueError.not_saved(_)
   Fs.fullness = :not_full
@@ -601,7 +558,7 @@ test "a move that can't be saved closes the queue, and isn't made" {
 }
 
 test "a complete form can't be put next" {
-  var queue = queue_of(lettered("A B C")), desk = Desk {}
+  var queue = queue_of("A B C"), desk = Desk {}
   _ = desk.print(edit queue, each(some((6, Trouble.paper_out)), (8, :paper_out), none))
   (listed, before) = (queue.list(), copy Fs.files)
   expect queue.put_next("A") fails Refused.complete("A")
@@ -611,7 +568,7 @@ test "a complete form can't be put next" {
 
 // A is complete, B is spoiled, and C and D are waiting.
 fn Desk.spoil_b(edit self) -> Queue {
-  var queue = queue_of(lettered("A B C D"))
+  var queue = queue_of("A B C D")
   _ = @print(edit queue, (10, :paper_out))
   queue
 }
@@ -652,16 +609,16 @@ test "removing a form from either side of a spoiled one that was passed leaves i
 }
 
 test "a refusal for size follows the new order" with Printer = Recorder {} {
-  var queue = Queue.open(grants.writable("queue"), Profile { columns: 961 })
+  var queue = open(profile: Profile { columns: 961 })
   var driver = Driver.new()
-  queue.add([Form { ..wide(), name: "V" }, wide()] + forms("A"))
+  queue.add([wide("V"), wide("W")] + forms("A"))
   queue.put_next("W")
   queue.put_next("A")
   expect queue.print(edit driver) fails TooLarge { at: 1, name: "W" }
 }
 
 test "saving a form's progress is the same work with 1,000 forms waiting as with one" {
-  var queue = queue_of(forms("A")), desk = Desk {}
+  var queue = queue_of("A"), desk = Desk {}
   var work = List<(Int, Int, Int)>()
   for others in [0, 999] {
     queue.add(List.filled_by(others, at => Form { name: "Form {at}", dots: Bitmap.blank(1, 1) }))
@@ -689,7 +646,7 @@ fn write_first_release_queue(progress: Str) {
     ("3.dots", "83ff6e3df698fb0a4a0400000000000000000404"),
   ]
   for (name, hex) in files {
-    Fs.write_file("queue/{name}", codec.from_hex(hex) else panic("these are all hex"))
+    Fs.write_file("q/{name}", codec.from_hex(hex) else panic("these are all hex"))
   }
 }
 

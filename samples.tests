@@ -2,7 +2,6 @@
 import random
 import ./bitmap { Bitmap }
 import ./printer { Command, Direction, Firing, Offset, Printer, Profile }
-import ./queue { Queue }
 
 pub const sketch_columns = 200
 pub const sketch_rows = 40
@@ -118,14 +117,6 @@ pub fn struck_dots(sheet: Bitmap) -> Set<(Int, Int)> {
   }
 
   dots
-}
-
-pub fn shown(queue: Queue) -> Text {
-  queue.list()
-    .map(form => {
-      "{form.name} {form.status}" + if form.voided > 0 { " ({form.voided} voided)" } else { "" }
-    })
-    .join(", ")
 }
 
 // A printer that never fails, and writes down what it's sent.

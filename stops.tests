@@ -1,12 +1,12 @@
 // Stops the computer, and fails the disk and the printer, at every moment of a queue's work. What
 // the queue says afterward is judged by the paper that came out.
-import grants
 import sim
 import system { FakeDisk }
 import tasks
-import ./dotmatrix { Bitmap, Driver, Form, Profile }
+import ./dotmatrix { Driver, Profile }
 import ./printer { Command, Fault, Printer }
 import ./queue { Queue, QueueError, QueuedForm, Refused }
+import ./queue_tests/helpers/fixtures { count_files, delete_lock, form_in, forms, open }
 import ./samples { struck_dots }
 import ./simulator { Simulator }
 
@@ -62,13 +62,6 @@ fn Office.print(edit self, edit queue: Queue) {
   with Printer = edit self { queue.print(edit driver) }
 }
 
-// A form's sheets are known by the column of its two dots.
-fn form_in(column: Int, name: Str) -> Form {
-  var dots = Bitmap.blank(column + 1, 10)
-  for row in [0, 9] { dots.set(column, row) }
-  Form { name, dots }
-}
-
 fn Office.unvoided_copies(self, column: Int) -> List<Int> {
   List.filled_by(@simulator.sheets.size, at => at).filter(at => {
     sheet = @simulator.sheets[at]
@@ -87,21 +80,13 @@ fn Office.check_paper(self, form: QueuedForm, column: Int) {
   }
 }
 
-fn open() -> Queue { Queue.open(grants.writable("queue"), paper) }
-
-fn delete_lock() { _ = Fs.files.swap_remove("queue/dotmatrix.lock") }
-
-fn count_files(kind: Str) -> Int { Fs.files.keys().count(name => name.ends_with(kind)) }
-
-fn batch() -> List<Form> { [form_in(0, "A"), form_in(1, "B"), form_in(2, "C")] }
-
 // Returns whether the mishap came before the work was over.
 fn start_day_and_recover(mishap: Mishap, seed: Int) -> Bool {
   var office = Office {}, was_added = false, was_cut_short = false
   office.await(mishap)
   {
     var first = open()
-    first.add(batch())
+    first.add(forms("A B C"))
     was_added = true
     office.print(edit first)
   } catch _ {
@@ -118,9 +103,9 @@ fn start_day_and_recover(mishap: Mishap, seed: Int) -> Bool {
   expect listed.map(form => form.name) == ["A", "B", "C"] or listed.is_empty() and not was_added
   expect count_files(".dots") == listed.count(form => form.status is not :complete)
   if listed.is_empty() {
-    queue.add(batch())
+    queue.add(forms("A B C"))
   } else {
-    expect queue.add(batch()) fails Refused.duplicate("A")
+    expect queue.add(forms("A B C")) fails Refused.duplicate("A")
   }
 
   for column, form in listed {
