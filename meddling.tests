@@ -1,92 +1,19 @@
 // Meddles with the folder of a queue that's open, as a person or another program might.
 import file_details
 import io
-import sim
 import system { FakeDisk }
-import ./dotmatrix { Driver, Form, Stopped }
-import ./printer { Command, Printer }
-import ./queue { Queue, QueueError, Refused }
+import ./dotmatrix { Driver }
+import ./printer { Printer }
+import ./queue { Queue, QueueError }
+import ./queue_tests/helpers/desk { Desk, position_of }
 import ./queue_tests/helpers/fixtures { forms, open, print_all, queue_of, sheets_of, shown }
+import ./queue_tests/helpers/meddling {
+  Meddling, Visit, any_visit, at_any_disk_call, meddle, was_moved,
+}
 import ./samples { Recorder }
 import ./simulator { Simulator }
 
 with Fs, Disk, FileInfo, FileControl = FakeDisk.new()
-
-const was_moved = "the queue's folder or its lock file was moved, replaced or deleted, "
-  + "so the queue has to be opened again"
-
-type Meddling =
-  | move
-  | delete
-  | replace_with_empty
-  | replace_with_copy
-  | replace_with_links
-  | delete_lock
-  | remake_lock
-
-fn meddle(meddling: Meddling) {
-  match meddling {
-    :move => io.rename("q", "q.aside")
-    :delete => io.remove_tree("q")
-    :replace_with_empty => replace_folder((_, _) => {})
-    :replace_with_copy => replace_folder((from, to) => io.copy_file(from, to))
-    :replace_with_links => replace_folder(file_details.make_hard_link)
-    :delete_lock => io.remove("q/dotmatrix.lock")
-    :remake_lock => {
-      io.remove("q/dotmatrix.lock")
-      io.save("q/dotmatrix.lock", "")
-    }
-  }
-}
-
-fn replace_folder(bring_back: fn(Path, Path) fails io.Error) {
-  io.rename("q", "q.aside")
-  io.make_folders("q")
-  for name in io.list_names("q.aside") { bring_back("q.aside/{name}", "q/{name}") }
-}
-
-// Someone meddles. Then a second program may open q, and add these forms and print all that it can.
-type Visit {
-  meddling: Meddling,
-  second_adds: List<Form>? = none,
-  has_added: Bool = false,
-  sheets: Text = "",
-  files_left: Map<Text, List<u8>> = Map(),
-}
-
-fn Visit.make(edit self) {
-  meddle(@meddling) catch cause { panic("{cause}") }
-  if @second_adds is some(forms) {
-    {
-      var second = open()
-      second.add(forms)
-      @has_added = true
-      @sheets = print_all(edit second)
-    } catch problem {
-      expect problem is QueueError.in_use | Refused.spoiled(_)
-    }
-  }
-
-  @files_left = Fs.files
-}
-
-// A printer that has the visit made during one of its commands.
-type Desk { at: Int, visit: Visit, simulator: Simulator = Simulator.new(), sent: List<Text> = [] }
-
-Desk is Printer {
-  fn run(edit self, command: Command) -> Printer.run {
-    if @sent.size == @at { @visit.make() }
-    @sent.push(if command is :pass(_) { "pass" } else { "{command}" })
-    with Printer = edit @simulator { Printer.run(command) }
-  }
-}
-
-// Returns what the clerk is told. Command 0 is :home, and then A has 1 to 5, and B has 6 to 11.
-fn Desk.print(edit self, edit queue: Queue) -> Text {
-  var driver = Driver.new()
-  with Printer = edit self { queue.print(edit driver) } catch problem { return "{problem}" }
-  "done"
-}
 
 test "a queue whose folder was moved adds nothing to a new queue in its place" {
   var first = queue_of("A B")
@@ -113,24 +40,12 @@ test "nor to an empty folder in its place" {
 }
 
 test "a form isn't printed twice if a copy takes its folder's place during its load" {
-  var first = queue_of("A")
-  var desk = Desk { at: 1, visit: Visit { meddling: :replace_with_copy, second_adds: [] } }
-  expect desk.print(edit first) == was_moved and desk.sent == ["home", "load"]
-  expect sheets_of(desk.simulator) == "-" and desk.visit.sheets == "A"
+  var first = queue_of("A"), desk = Desk {}
+  visit = Visit { meddling: :replace_with_copy, second_adds: [] }
+  expect desk.print_with(edit first, :visit(visit), "A", :load) == was_moved
+  expect desk.commands() == "home load"
+  expect desk.sheets() == "-" and desk.aftermath.sheets == "A"
   expect shown(open()) == "A complete"
-}
-
-fn any_visit() -> Visit {
-  second_adds: List<Form>? = if each(false, true) { forms("X") } else { none }
-  Visit { meddling: each(Meddling.all), second_adds }
-}
-
-// The first program has changed no file since the visit and has closed, the second one's form is
-// still there, and no form has two sheets.
-fn Visit.check_unharmed(self, first: Queue, first_sheets: Str) {
-  expect Fs.files == @files_left and first.list() fails :closed
-  if @has_added { expect open().list().any(form => form.name == "X") }
-  expect @sheets.words().all(sheet => not first_sheets.words().has(sheet))
 }
 
 type Call = add | print | void | remove | put_next
@@ -147,47 +62,29 @@ fn make(call: Call, edit queue: Queue) {
 }
 
 test "after any meddling, any call that would change the queue fails and does no harm" {
-  var first = queue_of("A B C"), visit = any_visit(), call = each(Call.all)
-  var driver = Driver.new(), simulator = Simulator.new()
+  var first = queue_of("A B C"), desk = Desk {}
+  (visit, call) = (any_visit(), each(Call.all))
   if call is :void {
-    simulator.fail_after(5, :paper_out)
-    with Printer = edit simulator { expect first.print(edit driver) fails Stopped(_) }
+    _ = desk.print_with(edit first, :fault(:paper_out), "A", :first_pass)
+    expect shown(first) == "A spoiled, B waiting, C waiting"
   }
 
-  visit.make()
+  aftermath = visit.make()
   with Printer = Recorder {} {
     expect make(call, edit first) fails QueueError(problem) and "{problem}" == was_moved
     expect Printer.sent.is_empty()
   }
 
-  visit.check_unharmed(first, sheets_of(simulator))
+  aftermath.check_unharmed(first, desk.sheets())
 }
 
 test "after any meddling during any command, no other form is started and no harm is done" {
-  var first = queue_of("A B C"), desk = Desk { at: each(0..12), visit: any_visit() }
-  expect desk.print(edit first) == was_moved
-  expect desk.simulator.sheets.size == if desk.at <= 5 { 1 } else { 2 }
-  desk.visit.check_unharmed(first, sheets_of(desk.simulator))
-}
-
-// Runs the work as a program, and has the intruder act just before one of its calls of the disk.
-// Returns whether the work succeeded. The last moment is past its end, so none is missed.
-fn at_any_disk_call<E>(work: concurrent fn() fails E, intrude: concurrent fn() fails E) -> Bool {
-  moment = each(1..=200)
-  (code, intruded) = sim.pause_at_file_operation(
-    moment,
-    1m,
-    () => sim.process(() => {
-      work() catch _ { return 1 }
-      0
-    }),
-    _ => {
-      intrude() catch _ { panic("the intruder failed") }
-    },
-  )
-
-  if moment is 1 | 200 { expect (intruded is none) == (moment == 200) }
-  code == 0
+  var first = queue_of("A B C"), desk = Desk {}
+  (end_of_a, end_of_b) = (position_of("A B C", "A", :eject), position_of("A B C", "B", :eject))
+  at = each(0..=end_of_b)
+  expect desk.print(edit first, (at, :visit(any_visit()))) == was_moved
+  expect desk.simulator.sheets.size == if at <= end_of_a { 1 } else { 2 }
+  desk.aftermath.check_unharmed(first, desk.sheets())
 }
 
 test "an add isn't reported as made if the folder was moved in the middle of it" {
@@ -264,10 +161,10 @@ test "a stray folder with files in it is kept, and only fails the change that ne
 
 // The paper runs out at B's first pass, and then the queue is closed and its lock file deleted.
 fn spoil_b_and_delete_lock() {
-  var queue = queue_of("A B"), driver = Driver.new(), simulator = Simulator.new()
-  simulator.fail_after(18, :paper_out)
-  with Printer = edit simulator { expect queue.print(edit driver) fails Stopped(_) }
-  expect sheets_of(simulator) == "A -"
+  var queue = queue_of("A B"), desk = Desk {}
+  expect desk.print_with(edit queue, :fault(:paper_out), "B", :first_pass)
+    .starts_with("the paper ran")
+  expect desk.sheets() == "A -"
   queue.close()
   meddle(:delete_lock)
 }
@@ -288,11 +185,10 @@ test "one that's damaged as well is refused, and left as it is" {
 }
 
 test "if the lock file is deleted during a load, only the second program goes on" {
-  var first = queue_of("A")
+  var first = queue_of("A"), desk = Desk {}
   visit = Visit { meddling: each(Meddling.delete_lock, :remake_lock), second_adds: [] }
-  var desk = Desk { at: 1, visit }
-  expect desk.print(edit first) == was_moved
-  expect sheets_of(desk.simulator) == "-" and desk.visit.sheets == "A"
+  expect desk.print_with(edit first, :visit(visit), "A", :load) == was_moved
+  expect desk.sheets() == "-" and desk.aftermath.sheets == "A"
   expect shown(open()) == "A complete"
 }
 

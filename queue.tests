@@ -3,54 +3,15 @@ import sim
 import system { FakeDisk }
 import tasks
 import ./bitmap { Bitmap }
-import ./printer { Command, Printer }
+import ./printer { Printer }
+import ./queue_tests/helpers/desk { Desk, LateAnswer, Stage, commands_for, position_of }
 import ./queue_tests/helpers/fixtures {
-  after_stop, count_files, delete_lock, forms, open, queue_of, sheets_of, shown, wide,
+  after_stop, count_files, delete_lock, forms, open, queue_of, shown, wide,
 }
 import ./samples { Figures, Recorder, Sketch, struck_dots }
 import ./simulator { Simulator }
 
 with Fs, Disk, FileInfo, FileControl = FakeDisk.new()
-
-// What happens during one command. A stop cuts the power of the disk too.
-type Trouble = stop | paper_out | power_dip | disk_fills
-
-// A simulator that notes each command's kind, and has trouble at the one that it's told to.
-type Desk {
-  simulator: Simulator = Simulator.new(),
-  sent: List<Text> = [],
-  trouble: (Int, Trouble)? = none,
-}
-
-Desk is Printer {
-  fn run(edit self, command: Command) -> Printer.run {
-    if @trouble is some((at, trouble)) and at == @sent.size {
-      match trouble {
-        :stop => {
-          Fs.power_loss_after = 0
-          @simulator.fail_after(1, :power_dip)
-        }
-        :paper_out => @simulator.fail_after(1, :paper_out)
-        :power_dip => @simulator.fail_after(1, :power_dip)
-        :disk_fills => Fs.fullness = :full
-      }
-    }
-
-    @sent.push(if command is :pass(_) { "pass" } else { "{command}" })
-    with Printer = edit @simulator { Printer.run(command) }
-  }
-}
-
-// Prints with a new driver, and returns what the clerk is told. Command 0 is :home, and then A, B
-// and C have 1 to 5, 6 to 11 and 12 to 17.
-fn Desk.print(edit self, edit queue: Queue, trouble: (Int, Trouble)? = none) -> Text {
-  (@sent, @trouble) = ([], trouble)
-  var driver = Driver.new()
-  with Printer = edit self { queue.print(edit driver) } catch problem { return "{problem}" }
-  "done"
-}
-
-fn Desk.sheets(self) -> Text { sheets_of(@simulator) }
 
 test "the first opening makes an empty queue, in a new folder or an empty one" {
   if each(false, true) { Fs.folders["q"] = true }
@@ -169,12 +130,12 @@ test "each waiting form is printed once, and then no dots are kept" {
   var queue = after_stop(queue_of("A B C")), desk = Desk {}
   expect shown(queue) == "A waiting, B waiting, C waiting" and count_files(".dots") == 3
   expect desk.print(edit queue) == "done"
-  expect desk.sent.join(" ")
+  expect desk.commands()
     == "home load pass feed(9) pass eject"
       + " load move(1) pass feed(9) pass eject"
       + " load move(5) pass feed(9) pass eject"
   expect shown(queue) == "A complete, B complete, C complete"
-  expect desk.print(edit queue) == "done" and desk.sent.is_empty()
+  expect desk.print(edit queue) == "done" and desk.commands() == ""
   queue.close()
   Disk.restart(0)
   expect count_files(".dots") == 0 and shown(open()) == "A complete, B complete, C complete"
@@ -182,32 +143,36 @@ test "each waiting form is printed once, and then no dots are kept" {
 
 test "a stop partway through a form spoils it, and nothing is printed until it's voided" {
   var queue = queue_of("A B C"), desk = Desk {}
-  _ = desk.print(edit queue, (9, :stop))
+  _ = desk.print_with(edit queue, :stop, "B", :feed)
   queue = after_stop(queue)
   expect shown(queue) == "A complete, B spoiled, C waiting"
   expect desk.print(edit queue) == "B has a spoiled copy, which has to be voided first"
-  expect desk.sent.is_empty()
+  expect desk.commands() == ""
   expect queue.remove("B") fails Refused.spoiled("B")
 
   queue.mark_voided("B")
   queue = after_stop(queue)
-  expect desk.print(edit queue) == "done" and desk.sent.size == 13
+  expect desk.print(edit queue) == "done"
+  expect desk.commands()
+    == "home load move(1) pass feed(9) pass eject load move(5) pass feed(9) pass eject"
   expect desk.simulator.sheets.map(sheet => struck_dots(sheet).size) == [2, 1, 2, 2]
   expect shown(queue) == "A complete, B complete (1 voided), C complete"
 }
 
 test "a stop during an eject or a load spoils nothing" {
-  (command, expected) =
-    each((11, "A complete, B complete, C waiting"), (6, "A complete, B waiting, C waiting"))
+  (stage, expected) = each(
+    (Stage.eject, "A complete, B complete, C waiting"),
+    (Stage.load, "A complete, B waiting, C waiting"),
+  )
 
   var queue = queue_of("A B C"), desk = Desk {}
-  _ = desk.print(edit queue, (command, :stop))
+  _ = desk.print_with(edit queue, :stop, "B", stage)
   expect shown(after_stop(queue)) == expected
 }
 
 test "the queue remembers a spoiled copy, and a report covers just its own call" {
   var queue = queue_of("A B C"), desk = Desk {}
-  expect desk.print(edit queue, (8, :paper_out))
+  expect desk.print_with(edit queue, :fault(:paper_out), "B", :first_pass)
     == "the paper ran out: void the spoiled copy of B, and print again from that form"
   expect shown(queue) == "A complete, B spoiled, C waiting"
   queue = after_stop(queue)
@@ -217,27 +182,28 @@ test "the queue remembers a spoiled copy, and a report covers just its own call"
   expect queue.mark_voided("b") fails Refused.unknown("b")
 
   queue.mark_voided("B")
-  expect desk.print(edit queue, (1, :power_dip))
+  expect desk.print_with(edit queue, :fault(:power_dip), "B", :load)
     == "the power dipped: nothing is spoiled, so print again from B"
   expect queue.mark_voided("B") fails Refused.not_spoiled("B")
   expect shown(queue) == "A complete, B waiting (1 voided), C waiting"
 
-  _ = desk.print(edit queue, (3, :paper_out))
+  _ = desk.print_with(edit queue, :fault(:paper_out), "B", :first_pass)
   queue.mark_voided("B")
   expect shown(queue) == "A complete, B waiting (2 voided), C waiting"
 }
 
 test "nothing more is sent once the disk takes no writes" {
-  (command, sent, expected) = each(
-    (4, "home load pass feed(9) pass", "A spoiled, B waiting, C waiting"),
-    (1, "home load", "A waiting, B waiting, C waiting"),
+  (stage, sent, expected) = each(
+    (Stage.last_pass, "home load pass feed(9) pass", "A spoiled, B waiting, C waiting"),
+    (Stage.load, "home load", "A waiting, B waiting, C waiting"),
   )
 
   var queue = queue_of("A B C"), desk = Desk {}
-  expect desk.print(edit queue, (command, :disk_fills)).starts_with("the queue couldn't be saved")
-  expect desk.sent.join(" ") == sent
+  told = desk.print_with(edit queue, :disk_fills, "A", stage)
+  expect told.starts_with("the queue couldn't be saved")
+  expect desk.commands() == sent
   Fs.fullness = :not_full
-  expect desk.print(edit queue) == "the queue has to be opened again" and desk.sent.is_empty()
+  expect desk.print(edit queue) == "the queue has to be opened again" and desk.commands() == ""
   expect queue.mark_voided("A") fails QueueError.closed
   expect shown(open()) == expected
 }
@@ -260,7 +226,7 @@ test "dots that are damaged while the queue is open aren't printed" {
   before = copy Fs.files
   expect desk.print(edit queue) == "the queue is damaged: 1.dots is missing or has been changed"
   expect queue.add(forms("D")) fails QueueError.closed
-  expect desk.sent.is_empty() and Fs.files == before
+  expect desk.commands() == "" and Fs.files == before
 }
 
 test "a waiting form that's larger than the driver's paper stops the printing before it starts"
@@ -275,31 +241,19 @@ test "a waiting form that's larger than the driver's paper stops the printing be
   expect shown(queue) == "V complete, A waiting, W waiting"
 }
 
-// A printer that writes down its commands, and has a fault at one of them.
-type Faulty { recorder: Recorder = Recorder {}, at: Int, fault: Fault }
-
-Faulty is Printer {
-  fn run(edit self, command: Command) -> Printer.run {
-    answer = with Printer = edit @recorder { Printer.run(command) }
-    if @recorder.sent.size != @at + 1 { return answer }
-    match @fault {
-      :paper_out => :paper_out
-      :power_dip => :power_dip
-      :no_answer => :malformed
-    }
-  }
-}
-
 // The queue starts with a complete form, which a report mustn't count.
 fn compare_with_direct(batch: [Form], profile: Profile, at: Int, fault: Fault) {
   var queue = queue_of("E"), desk = Desk {}
   expect desk.print(edit queue) == "done"
   queue.add(batch)
 
-  var driver = Driver.new(profile), direct = Faulty { at, fault }, expected: Stopped? = none
+  var driver = Driver.new(profile)
+  var direct = Desk { trouble: (at, :fault(fault)), simulator: Simulator.new(profile) }
+  var queued = copy direct
+  var expected: Stopped? = none
   with Printer = edit direct { driver.print(batch) } catch Stopped(stopped) { expected = stopped }
   driver = Driver.new(profile)
-  var queued = Faulty { at, fault }, report: Stopped? = none
+  var report: Stopped? = none
   with Printer = edit queued { queue.print(edit driver) } catch Stopped(stopped) {
     report = stopped
   }
@@ -324,7 +278,8 @@ test "a fault at any command is reported as it is without a queue, and the list 
   // The low form has a feed and a move between its load and its first pass.
   low = Form { name: "Low", dots: Bitmap.from_picture(["", "..#"]) }
   blank = Form { name: "Blank", dots: Bitmap.blank(2, 2) }
-  compare_with_direct([low, blank] + forms("A"), Profile {}, each(0..=13), each(Fault.all))
+  batch = [low, blank] + forms("A")
+  compare_with_direct(batch, Profile {}, each(0..=commands_for(batch).size), each(Fault.all))
 }
 
 test "any batch gets the same commands and report as it does without a queue" (
@@ -335,19 +290,6 @@ test "any batch gets the same commands and report as it does without a queue" (
 ) {
   batch = List.filled_by(2, i => Form { name: "Form {i}", dots: sketches[i].bitmap() })
   compare_with_direct(batch, figures.profile(), at, fault)
-}
-
-// A printer that's busy with one command until the printing is canceled, and then answers late.
-type Slow { at: Int, confirms: Bool, lateness: Duration = 100ms, recorder: Recorder = Recorder {} }
-
-Slow is Printer {
-  fn run(edit self, command: Command) -> Printer.run {
-    _ = with Printer = edit @recorder { Printer.run(command) }
-    if @recorder.sent.size != @at + 1 { return :done }
-    _ = tasks.sleep(forever)
-    _ = tasks.uncanceled(forever, () => tasks.sleep(@lateness))
-    if @confirms { :done } else { :canceled }
-  }
 }
 
 type Ending = cancel | deadline
@@ -368,10 +310,11 @@ fn report_of(
   none
 }
 
-// With A and B, command 4 is A's last pass, and 7 is the move before B's first.
 test "a cancel during a last pass that's confirmed, or before a first pass, spoils nothing" {
   var queue = queue_of("A B"), driver = Driver.new(), desk = Desk {}
-  with Printer = each(Slow { at: 4, confirms: true }, Slow { at: 7, confirms: false }) {
+  (letter, stage, confirms) = each(("A", Stage.last_pass, true), ("B", Stage.carriage_move, false))
+  at = position_of("A B", letter, stage)
+  with Printer = Desk { trouble: (at, :late(LateAnswer { confirms })) } {
     report = try report_of(each(Ending.all), 1m, () => queue.print(edit driver))
     expect "{report}" == "the printer didn't answer: nothing is spoiled, so print again from B"
   }
@@ -382,7 +325,14 @@ test "a cancel during a last pass that's confirmed, or before a first pass, spoi
   expect desk.print(edit queue) == "done" and desk.sheets() == "B"
 }
 
-fn compare_cancel_with_direct(batch: [Form], profile: Profile, slow: Slow, ending: Ending) {
+fn compare_cancel_with_direct(
+  batch: [Form],
+  profile: Profile,
+  at: Int,
+  late: LateAnswer,
+  ending: Ending,
+) {
+  slow = Desk { trouble: (at, :late(late)), simulator: Simulator.new(profile) }
   var driver = Driver.new(profile), direct = copy slow
   expected = with Printer = edit direct { report_of(ending, 1h, () => driver.print(batch)) }
 
@@ -395,8 +345,9 @@ fn compare_cancel_with_direct(batch: [Form], profile: Profile, slow: Slow, endin
 }
 
 test "a cancel at any command is reported as it is without a queue, and the list agrees" {
-  slow = Slow { at: each(0..12), confirms: each(true, false), lateness: each(0ms, 4500ms) }
-  compare_cancel_with_direct(forms("A B"), Profile {}, slow, each(Ending.all))
+  late = LateAnswer { confirms: each(true, false), lateness: each(0ms, 4500ms) }
+  at = each(0..commands_for(forms("A B")).size)
+  compare_cancel_with_direct(forms("A B"), Profile {}, at, late, each(Ending.all))
 }
 
 test "so is a cancel at any command of any batch" (
@@ -407,12 +358,13 @@ test "so is a cancel at any command of any batch" (
   ending: Ending,
 ) {
   batch = List.filled_by(2, i => Form { name: "Form {i}", dots: sketches[i].bitmap() })
-  compare_cancel_with_direct(batch, figures.profile(), Slow { at, confirms }, ending)
+  compare_cancel_with_direct(batch, figures.profile(), at, LateAnswer { confirms }, ending)
 }
 
 test "an answer that comes over 5 s after a cancel closes the queue, and frees no form for a copy" {
   var queue = queue_of("A B"), driver = Driver.new()
-  with Printer = Slow { at: 4, confirms: true, lateness: 5100ms } {
+  late = LateAnswer { confirms: true, lateness: 5100ms }
+  with Printer = Desk { trouble: (position_of("A B", "A", :last_pass), :late(late)) } {
     expect report_of(
       each(Ending.all),
       1m,
@@ -432,11 +384,11 @@ test "a cancel while the disk is busy leaves the queue open, and its list agrees
   report = report_of(ending, Duration.from_ms(moment), () => queue.print(edit driver))
   if moment is 0 | 200 { expect (report is none) == (moment == 200) }
 
-  confirmed = Printer.run.calls.count(call => call.result is :done)
-  for at, form in queue.list() {
-    (first_pass, last_pass) = [(2, 4), (8, 10)][at]
-    expect (form.status is :complete) == (confirmed > last_pass)
-    expect (form.status is :waiting) == (Printer.run.calls.size <= first_pass)
+  (sent, confirmed) =
+    (Printer.run.calls.size, Printer.run.calls.count(call => call.result is :done))
+  for form in queue.list() {
+    expect (form.status is :complete) == (confirmed > position_of("A B", form.name, :last_pass))
+    expect (form.status is :waiting) == (sent <= position_of("A B", form.name, :first_pass))
   }
 
   check_list_agrees(queue, 0, report)
@@ -457,7 +409,7 @@ test "a complete form keeps its name until it's removed" {
 test "removing a form leaves another one spoiled" {
   (name, expected) = each(("A", "B spoiled, C waiting"), ("C", "A complete, B spoiled"))
   var queue = queue_of("A B C"), desk = Desk {}
-  _ = desk.print(edit queue, (8, :paper_out))
+  _ = desk.print_with(edit queue, :fault(:paper_out), "B", :first_pass)
   queue.remove(name)
   expect shown(queue) == expected
   expect shown(after_stop(queue)) == expected
@@ -465,7 +417,7 @@ test "removing a form leaves another one spoiled" {
 
 test "removing the last waiting form leaves no dots, and forgets its voided copies" {
   var queue = queue_of("A B"), desk = Desk {}
-  _ = desk.print(edit queue, (8, :paper_out))
+  _ = desk.print_with(edit queue, :fault(:paper_out), "B", :first_pass)
   queue.mark_voided("B")
   queue.remove("B")
   expect count_files(".dots") == 0
@@ -501,12 +453,12 @@ test "the form that was put next last goes first, and new forms still go at the 
 
 test "a form that's put next goes behind the complete ones, and a report names it" {
   var queue = queue_of("A B C"), desk = Desk {}
-  _ = desk.print(edit queue, (6, :paper_out))
-  expect desk.sent.last() == "load"
+  _ = desk.print_with(edit queue, :fault(:paper_out), "B", :load)
+  expect desk.commands().ends_with("load")
   queue.add(forms("D"))
   queue.put_next("D")
   expect shown(queue) == "A complete, D waiting, B waiting, C waiting"
-  expect desk.print(edit queue, (1, :power_dip))
+  expect desk.print_with(edit queue, :fault(:power_dip), "D", :load)
     == "the power dipped: nothing is spoiled, so print again from D"
 
   // In the simulator, each load that failed has used up a sheet.
@@ -515,7 +467,7 @@ test "a form that's put next goes behind the complete ones, and a report names i
 
 test "a form keeps its count of voided copies, whether it's put next or passed" {
   var queue = queue_of("A B C"), desk = Desk {}
-  _ = desk.print(edit queue, (2, :paper_out))
+  _ = desk.print_with(edit queue, :fault(:paper_out), "A", :first_pass)
   queue.mark_voided("A")
   queue.put_next("C")
   expect shown(queue) == "C waiting, A waiting (1 voided), B waiting"
@@ -559,7 +511,11 @@ test "a move that can't be saved closes the queue, and isn't made" {
 
 test "a complete form can't be put next" {
   var queue = queue_of("A B C"), desk = Desk {}
-  _ = desk.print(edit queue, each(some((6, Trouble.paper_out)), (8, :paper_out), none))
+  _ = match each(some(Stage.load), :first_pass, none) {
+    some(stage) => desk.print_with(edit queue, :fault(:paper_out), "B", stage)
+    none => desk.print(edit queue)
+  }
+
   (listed, before) = (queue.list(), copy Fs.files)
   expect queue.put_next("A") fails Refused.complete("A")
   expect queue.list() == listed and Fs.files == before
@@ -567,19 +523,19 @@ test "a complete form can't be put next" {
 }
 
 // A is complete, B is spoiled, and C and D are waiting.
-fn Desk.spoil_b(edit self) -> Queue {
+fn spoil_b(edit desk: Desk) -> Queue {
   var queue = queue_of("A B C D")
-  _ = @print(edit queue, (10, :paper_out))
+  _ = desk.print_with(edit queue, :fault(:paper_out), "B", :last_pass)
   queue
 }
 
 test "a spoiled form that's passed is still spoiled, and has to be voided before any is printed" {
-  var desk = Desk {}, queue = desk.spoil_b()
+  var desk = Desk {}, queue = spoil_b(edit desk)
   queue.put_next("D")
   queue = after_stop(queue)
   expect shown(queue) == "A complete, D waiting, B spoiled, C waiting"
   expect desk.print(edit queue) == "B has a spoiled copy, which has to be voided first"
-  expect desk.sent.is_empty()
+  expect desk.commands() == ""
   expect queue.mark_voided("D") fails Refused.not_spoiled("D")
   expect queue.remove("B") fails Refused.spoiled("B")
 
@@ -589,7 +545,7 @@ test "a spoiled form that's passed is still spoiled, and has to be voided before
 }
 
 test "a spoiled form that's put next is still spoiled" {
-  var desk = Desk {}, queue = desk.spoil_b()
+  var desk = Desk {}, queue = spoil_b(edit desk)
   if each(false, true) { queue.put_next("C") }
   queue.put_next("B")
   expect shown(after_stop(queue)) == "A complete, B spoiled, C waiting, D waiting"
@@ -602,7 +558,7 @@ test "removing a form from either side of a spoiled one that was passed leaves i
     ("C", "A complete, D waiting, B spoiled"),
   )
 
-  var desk = Desk {}, queue = desk.spoil_b()
+  var desk = Desk {}, queue = spoil_b(edit desk)
   queue.put_next("D")
   queue.remove(name)
   expect shown(after_stop(queue)) == expected
@@ -623,7 +579,7 @@ test "saving a form's progress is the same work with 1,000 forms waiting as with
   for others in [0, 999] {
     queue.add(List.filled_by(others, at => Form { name: "Form {at}", dots: Bitmap.blank(1, 1) }))
     (calls, changes, writes) = (sim.file_operations(), Fs.changes_tried, Disk.write_at.calls.size)
-    _ = desk.print(edit queue, (5, :power_dip))
+    _ = desk.print_with(edit queue, :fault(:power_dip), "A", :eject)
     written = Disk.write_at.calls[writes..].sum(call => call.args.data.size)
     work.push((sim.file_operations() - calls, Fs.changes_tried - changes, written))
     queue.remove("A")
