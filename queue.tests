@@ -1,15 +1,16 @@
 import codec
 import sim
 import system { FakeDisk }
-import tasks
 import ./bitmap { Bitmap }
 import ./printer { Printer }
-import ./queue_tests/helpers/desk { Desk, LateAnswer, Stage, commands_for, position_of }
+import ./queue_tests/helpers/desk { Desk, LateAnswer, Stage, Trouble, commands_for, position_of }
+import ./queue_tests/helpers/direct {
+  Ending, check_list_agrees, compare_with_direct, report_of, sketched,
+}
 import ./queue_tests/helpers/fixtures {
   after_stop, count_files, delete_lock, forms, open, queue_of, shown, wide,
 }
 import ./samples { Figures, Recorder, Sketch, struck_dots }
-import ./simulator { Simulator }
 
 with Fs, Disk, FileInfo, FileControl = FakeDisk.new()
 
@@ -241,45 +242,13 @@ test "a waiting form that's larger than the driver's paper stops the printing be
   expect shown(queue) == "V complete, A waiting, W waiting"
 }
 
-// The queue starts with a complete form, which a report mustn't count.
-fn compare_with_direct(batch: [Form], profile: Profile, at: Int, fault: Fault) {
-  var queue = queue_of("E"), desk = Desk {}
-  expect desk.print(edit queue) == "done"
-  queue.add(batch)
-
-  var driver = Driver.new(profile)
-  var direct = Desk { trouble: (at, :fault(fault)), simulator: Simulator.new(profile) }
-  var queued = copy direct
-  var expected: Stopped? = none
-  with Printer = edit direct { driver.print(batch) } catch Stopped(stopped) { expected = stopped }
-  driver = Driver.new(profile)
-  var report: Stopped? = none
-  with Printer = edit queued { queue.print(edit driver) } catch Stopped(stopped) {
-    report = stopped
-  }
-
-  expect queued.recorder.sent == direct.recorder.sent and report == expected
-  check_list_agrees(queue, 1, report)
-}
-
-// The queue is still open, and from its form at `first` on, it has saved what the report says.
-fn check_list_agrees(take queue: Queue, first: Int, report: Stopped?) {
-  listed = queue.list()
-  completed = report?.completed else (listed.size - first)
-  for position, form in listed[first..] {
-    expect (form.status is :complete) == (position < completed)
-    expect (form.status is :spoiled) == (report?.reprint == :spoiled(form.name))
-  }
-
-  expect after_stop(queue).list() == listed
-}
-
 test "a fault at any command is reported as it is without a queue, and the list agrees" {
   // The low form has a feed and a move between its load and its first pass.
   low = Form { name: "Low", dots: Bitmap.from_picture(["", "..#"]) }
   blank = Form { name: "Blank", dots: Bitmap.blank(2, 2) }
   batch = [low, blank] + forms("A")
-  compare_with_direct(batch, Profile {}, each(0..=commands_for(batch).size), each(Fault.all))
+  at = each(0..=commands_for(batch).size)
+  compare_with_direct(batch, Profile {}, (at, :fault(each(Fault.all))))
 }
 
 test "any batch gets the same commands and report as it does without a queue" (
@@ -288,26 +257,7 @@ test "any batch gets the same commands and report as it does without a queue" (
   at: u8,
   fault: Fault,
 ) {
-  batch = List.filled_by(2, i => Form { name: "Form {i}", dots: sketches[i].bitmap() })
-  compare_with_direct(batch, figures.profile(), at, fault)
-}
-
-type Ending = cancel | deadline
-
-// Ends the printing after this long, and returns its report.
-fn report_of(
-  ending: Ending,
-  time: Duration,
-  print: fn() fails TooLarge | Stopped | Refused | QueueError,
-) -> Stopped? {
-  match ending {
-    :cancel => tasks.cancel_when(print, () => _ = tasks.sleep(time))
-    :deadline => tasks.limit_waits(time, print)
-  } catch Stopped(stopped) {
-    return stopped
-  }
-
-  none
+  compare_with_direct(sketched(sketches), figures.profile(), (at, :fault(fault)))
 }
 
 test "a cancel during a last pass that's confirmed, or before a first pass, spoils nothing" {
@@ -325,29 +275,10 @@ test "a cancel during a last pass that's confirmed, or before a first pass, spoi
   expect desk.print(edit queue) == "done" and desk.sheets() == "B"
 }
 
-fn compare_cancel_with_direct(
-  batch: [Form],
-  profile: Profile,
-  at: Int,
-  late: LateAnswer,
-  ending: Ending,
-) {
-  slow = Desk { trouble: (at, :late(late)), simulator: Simulator.new(profile) }
-  var driver = Driver.new(profile), direct = copy slow
-  expected = with Printer = edit direct { report_of(ending, 1h, () => driver.print(batch)) }
-
-  var queue = open(), queued = copy slow
-  queue.add(batch)
-  driver = Driver.new(profile)
-  report = with Printer = edit queued { report_of(ending, 1h, () => queue.print(edit driver)) }
-  expect queued.recorder.sent == direct.recorder.sent and report == expected
-  check_list_agrees(queue, 0, report)
-}
-
 test "a cancel at any command is reported as it is without a queue, and the list agrees" {
   late = LateAnswer { confirms: each(true, false), lateness: each(0ms, 4500ms) }
   at = each(0..commands_for(forms("A B")).size)
-  compare_cancel_with_direct(forms("A B"), Profile {}, at, late, each(Ending.all))
+  compare_with_direct(forms("A B"), Profile {}, (at, :late(late)), each(Ending.all))
 }
 
 test "so is a cancel at any command of any batch" (
@@ -357,8 +288,8 @@ test "so is a cancel at any command of any batch" (
   confirms: Bool,
   ending: Ending,
 ) {
-  batch = List.filled_by(2, i => Form { name: "Form {i}", dots: sketches[i].bitmap() })
-  compare_cancel_with_direct(batch, figures.profile(), at, LateAnswer { confirms }, ending)
+  trouble: Trouble = :late(LateAnswer { confirms })
+  compare_with_direct(sketched(sketches), figures.profile(), (at, trouble), ending)
 }
 
 test "an answer that comes over 5 s after a cancel closes the queue, and frees no form for a copy" {
