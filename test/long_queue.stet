@@ -1,5 +1,5 @@
 // Takes 1,000 full pages, and then the largest form, through a queue on a real disk. The times are
-// only shown, since they depend on the disk. queue.tests checks the work that's behind them.
+// only shown, since they depend on the disk. queue_tests/printing.tests checks the work.
 import dotmatrix { Bitmap, Driver, Form, Profile }
 import grants
 import io
