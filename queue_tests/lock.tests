@@ -1,12 +1,14 @@
 // Keeping a second program out, and what happens if the lock file is lost.
 import io
+import sim
 import system { FakeDisk }
-import ../dotmatrix { Driver }
+import tasks
+import ../dotmatrix { Driver, Form }
 import ../printer { Printer }
 import ../queue { QueueError }
 import ../simulator { Simulator }
 import ./helpers/desk { Desk }
-import ./helpers/fixtures { open, queue_of, sheets_of, shown }
+import ./helpers/fixtures { delete_lock, form_in, open, queue_of, sheets_of, shown }
 import ./helpers/meddling { Meddling, Visit, at_any_disk_call, meddle, was_moved }
 
 with Fs, Disk, FileInfo, FileControl = FakeDisk.new()
@@ -84,4 +86,42 @@ test "a queue without its lock file isn't called damaged because another program
   meddle(:delete_lock)
   has_succeeded = at_any_disk_call(() => queue_of("B").close(), () => print_to("second.txt"))
   expect has_succeeded and open().list().map(form => form.name) == ["A", "B"]
+}
+
+// Opens the queue and adds a form, waiting for as long as another program has it open.
+fn add_in_turn(column: Int) -> Bool {
+  loop {
+    {
+      var queue = open()
+      queue.add([form_in(column, "Form {column}")])
+      return true
+    } catch problem {
+      if problem is not QueueError.in_use { return false }
+      sim.sleep(1s)
+    }
+  }
+}
+
+fn names_after_stop() -> List<Text> {
+  Disk.restart(Sim.below(9))
+  open().list().map(form => form.name).sorted()
+}
+
+test "programs that race to make the queue take turns" {
+  expect simulate(only: [], () => tasks.map_index(3, add_in_turn)) == [true, true, true]
+  expect names_after_stop() == ["Form 0", "Form 1", "Form 2"]
+}
+
+test "programs that race to open a queue that has lost its lock file take turns" {
+  expect add_in_turn(3)
+  delete_lock()
+  expect simulate(only: [], () => tasks.map_index(3, add_in_turn)) == [true, true, true]
+  expect names_after_stop() == ["Form 0", "Form 1", "Form 2", "Form 3"]
+}
+
+test "however the disk fails in the race to make the queue, no add that was reported is lost" {
+  added = simulate(() => tasks.map_index(3, add_in_turn))
+  names = names_after_stop()
+  expect Set.of(names).size == names.size
+  for column, was_added in added { expect names.has("Form {column}") or not was_added }
 }
