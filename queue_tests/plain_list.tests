@@ -1,7 +1,7 @@
 // Compares any work on a queue, with any mishaps, with a plain list and with the paper.
 import system { FakeDisk }
 import ../queue { Queue, QueueError, QueuedForm, Refused }
-import ./helpers/fixtures { count_files, delete_lock, form_in, open }
+import ./helpers/fixtures { count_files, delete_lock, form_in, open, shown }
 import ./helpers/office { Mishap, Office }
 
 with Fs, Disk, FileInfo, FileControl = FakeDisk.new()
@@ -63,7 +63,9 @@ fn is_further_on(now: [QueuedForm], before: [QueuedForm]) -> Bool {
   }
 }
 
-fn follow(steps: [Step]) {
+// Returns, for each step, whether its work was over before the mishap that its disk awaited.
+fn follow(steps: [Step]) -> List<Bool> {
+  var spared = List<Bool>()
   var office = Office {}, queue: Queue? = open(), columns = Map<Text, Int>()
   for turn, step in steps {
     var current = queue.take() else panic("each step ends with the queue open")
@@ -102,17 +104,21 @@ fn follow(steps: [Step]) {
       }
     }
 
-    if outcome == "not saved"
-        or step.action is :reopen | :lose_lock
-        or step.mishap is :stop_at_disk(_) | :stop_at_printer(_) {
+    must_reopen = outcome == "not saved"
+      or step.action is :reopen | :lose_lock
+      or step.mishap is :stop_at_disk(_) | :stop_at_printer(_)
+    if must_reopen {
       current.close()
       if step.action is :lose_lock { delete_lock() }
       if step.action is :reopen | :lose_lock {
         _ = open() catch _ {}
       }
 
+      spared.push(office.is_disk_spared())
       office.recover(step.seed)
       current = open()
+    } else {
+      spared.push(office.is_disk_spared())
     }
 
     office.await(:nothing)
@@ -130,49 +136,62 @@ fn follow(steps: [Step]) {
     expect count_files(".list") == 1
     queue = current
   }
+
+  spared
 }
 
 test "any work with any mishaps agrees with a plain list, and with the paper" (steps: Steps) {
-  follow(steps)
-}
-
-test "a mishap at any moment of a void, a removal or an opening leaves it whole or undone" {
-  action = each(Action.void, :remove(:a), :remove(:c), :reopen, :lose_lock)
-  moment = u8(each(0..60))
-  mishap = each(Mishap.stop_at_disk(moment), :disk_error(moment))
-  follow([
-    Step { action: :add(:a, :b), mishap: :nothing, seed: 0 },
-    Step { action: :add(:c, none), mishap: :nothing, seed: 0 },
-    Step { action: :print, mishap: :stop_at_printer(20), seed: 0 },
-    Step { action, mishap, seed: each(0, 1, 2) },
-    Step { action: :void, mishap: :nothing, seed: 0 },
-    Step { action: :print, mishap: :stop_at_disk(255), seed: 0 },
-  ])
-}
-
-// Then a is complete, b is spoiled, and c and d are waiting.
-fn steps_that_spoil_b() -> List<Step> {
-  [smoothly(:add(:a, :b)), smoothly(:add(:c, :d))]
-    + [Step { action: :print, mishap: :stop_at_printer(20), seed: 0 }]
+  _ = follow(steps)
 }
 
 fn smoothly(action: Action) -> Step { Step { action, mishap: :nothing, seed: 0 } }
 
-test "a mishap leaves putting next whole or undone, for a spoiled form or one that passes it" {
-  moment = u8(each(0..40))
+// The simulator has this many events up to b's first dot, when a is ahead of it.
+const up_to_b_first_dot = 20
+
+// Adds these forms behind a and b, and prints. Then a is complete, b is spoiled and the rest wait.
+fn steps_that_spoil_b(third: Name, fourth: Name?) -> List<Step> {
+  stopped = Step { action: :print, mishap: :stop_at_printer(up_to_b_first_dot), seed: 0 }
+  [smoothly(:add(:a, :b)), smoothly(:add(third, fourth)), stopped]
+}
+
+test "the steps that spoil b do so" {
+  _ = follow(steps_that_spoil_b(:c, :d))
+  expect shown(open()) == "a complete, b spoiled, c waiting, d waiting"
+}
+
+// Takes the action between the other steps, with a stop or an error at each moment of the disk's
+// work. The last moment has to be past the end of that work, so that none is missed.
+fn follow_with_any_mishap(before: [Step], action: Action, last_moment: u8, after: [Step]) {
+  moment = u8(each(0..=last_moment))
   mishap = each(Mishap.stop_at_disk(moment), :disk_error(moment))
-  urgent = Step { action: :put_next(each(Name.b, :c)), mishap, seed: each(0, 1, 2) }
-  follow(
-    steps_that_spoil_b() + [smoothly(:put_next(:d)), urgent, smoothly(:void), smoothly(:print)]
-  )
+  spared = follow(before + [Step { action, mishap, seed: each(0, 1, 2) }] + after)
+  if moment == 0 or moment == last_moment { expect spared[before.size] == (moment > 0) }
+}
+
+test "a mishap at any moment of a void, a removal or an opening leaves it whole or undone" {
+  action = each(Action.void, :remove(:a), :remove(:c), :reopen, :lose_lock)
+
+  // The stop comes too late to cut the printing short, but loses whatever wasn't synced.
+  print_and_stop = Step { action: :print, mishap: :stop_at_disk(255), seed: 0 }
+  follow_with_any_mishap(steps_that_spoil_b(:c, none), action, 60, [
+    smoothly(:void),
+    print_and_stop,
+  ])
+}
+
+test "a mishap leaves putting next whole or undone, for a spoiled form or one that passes it" {
+  before = steps_that_spoil_b(:c, :d) + [smoothly(:put_next(:d))]
+  action: Action = :put_next(each(Name.b, :c))
+  follow_with_any_mishap(before, action, 40, [smoothly(:void), smoothly(:print)])
 }
 
 test "any three forms put next or removed around a spoiled one agree with the list and the paper" {
-  var steps = steps_that_spoil_b()
+  var steps = steps_that_spoil_b(:c, :d)
   for _ in 0..3 {
     name = each(Name.all)
     steps.push(smoothly(each(Action.put_next(name), :remove(name))))
   }
 
-  follow(steps + [smoothly(:print), smoothly(:void), smoothly(:print)])
+  _ = follow(steps + [smoothly(:print), smoothly(:void), smoothly(:print)])
 }

@@ -48,6 +48,11 @@ pub fn Office.await(edit self, mishap: Mishap) {
   }
 }
 
+// The disk has had too little work to reach the mishap that it awaits.
+pub fn Office.is_disk_spared(self) -> Bool {
+  Fs.power_loss_after > 0 or not Fs.failing_calls.is_empty()
+}
+
 // Puts everything right. After a stop, the seed chooses what survives of all that wasn't synced.
 pub fn Office.recover(edit self, seed: Int) {
   if @mishap is :stop_at_disk(_) | :stop_at_printer(_) { Disk.restart(seed) }
