@@ -3,7 +3,7 @@ import sim
 import system { FakeDisk }
 import ../dotmatrix { Bitmap, Driver, Form, Profile, TooLarge }
 import ../printer { Fault, Printer }
-import ../queue { QueueError, Refused }
+import ../queue { Queue, QueueError, Refused }
 import ../samples { Figures, Recorder, Sketch, struck_dots }
 import ./helpers/desk { Desk, Stage, commands_for }
 import ./helpers/direct { compare_with_direct, sketched }
@@ -134,19 +134,41 @@ test "any batch gets the same commands and report as it does without a queue" (
   compare_with_direct(sketched(sketches), figures.profile(), (at, :fault(fault)))
 }
 
-test "saving a form's progress is the same work with 1,000 forms waiting as with one" {
-  var queue = queue_of("A"), desk = Desk {}
-  var work = List<(Int, Int, Int)>()
-  for others in [0, 999] {
-    queue.add(List.filled_by(others, at => Form { name: "Form {at}", dots: Bitmap.blank(1, 1) }))
-    (calls, changes, writes) = (sim.file_operations(), Fs.changes_tried, Disk.write_at.calls.size)
-    _ = desk.print_with(edit queue, :fault(:power_dip), "A", :eject)
-    written = Disk.write_at.calls[writes..].sum(call => call.args.data.size)
-    work.push((sim.file_operations() - calls, Fs.changes_tried - changes, written))
-    queue.remove("A")
-    queue.add(forms("A"))
+data DiskWork { operations: Int, changes: Int, bytes_written: Int }
+
+// Prints A, and stops there.
+fn work_of_printing_a(edit queue: Queue) -> DiskWork {
+  var desk = Desk {}
+  (operations, changes, writes) =
+    (sim.file_operations(), Fs.changes_tried, Disk.write_at.calls.size)
+  _ = desk.print_with(edit queue, :fault(:power_dip), "A", :eject)
+  DiskWork {
+    operations: sim.file_operations() - operations,
+    changes: Fs.changes_tried - changes,
+    bytes_written: Disk.write_at.calls[writes..].sum(call => call.args.data.size),
   }
+}
+
+fn compare_work_of_printing() {
+  var queue = queue_of("A")
+  alone = work_of_printing_a(edit queue)
+  expect alone.operations > 0 and alone.changes > 0 and alone.bytes_written > 0
+
+  queue.remove("A")
+  queue.add(forms("A"))
+  queue.add(List.filled_by(999, at => Form { name: "Form {at}", dots: Bitmap.blank(1, 1) }))
 
   // The list's number takes two more bytes, in each of the two saves.
-  expect work[0].2 > 0 and work[1] == (work[0].0, work[0].1, work[0].2 + 4)
+  expect work_of_printing_a(edit queue)
+    == DiskWork { ..alone, bytes_written: alone.bytes_written + 4 }
+}
+
+test "saving a form's progress is the same work with 1,000 forms waiting as with one" {
+  // Only a simulated process has its file operations counted.
+  code = sim.process(() => {
+    compare_work_of_printing() catch _ { return 1 }
+    0
+  })
+
+  expect code == 0
 }
