@@ -218,3 +218,48 @@ test "two touching dots don't slow the rules of their line" {
   expect recorder.sent.filter_map(sent => sent.strip_prefix("rightward at ")?.cut(':').0).join(" ")
     == paces
 }
+
+// Prints the dots with a new driver. Returns the microseconds that they take, and the commands
+// between the load and the eject, with the first and last columns of each rightward pass.
+fn print_timed(dots: Bitmap, profile: Profile = Profile {}) -> (Int, List<Text>) {
+  forms = [Form { name: "Ledger", dots }]
+  var driver = Driver.new(profile), simulator = Simulator.new(profile), outline = Outline {}
+  with Printer = edit simulator { driver.print(forms) }
+  driver = Driver.new(profile)
+  with Printer = edit outline { driver.print(forms) }
+  (simulator.elapsed, outline.sent)
+}
+
+data Outline { sent: List<Text> = [] }
+
+Outline is Printer {
+  fn run(edit self, command: Command) -> Printer.run {
+    match command {
+      :home | :load | :eject => {}
+      :pass(pass) if pass.direction is :rightward => {
+        (first, last) = (pass.firings[0], pass.firings[pass.firings.size - 1])
+        @sent.push("{first.position / 4} to {last.position / 4} at {pass.pace}")
+      }
+      :pass(_) => @sent.push("a leftward pass")
+      :move(_) => @sent.push("move")
+      else => @sent.push("{command}")
+    }
+
+    :done
+  }
+}
+
+test "two touching dots in the middle of a ruled line only slow the rules on either side of them" {
+  (micros, sent) = print_timed(ruled_line([460, 461]))
+  expect sent
+    == ["move", "40 to 400 at 100", "move", "440 to 480 at 200", "move", "520 to 920 at 100"]
+  expect micros == 415_200
+}
+
+test "one line can take passes at three paces, with no rest between them" {
+  var dots = Bitmap.blank(64, 1)
+  for column in [0, 1, 41, 43, 63] { dots.set(column, 0) }
+  (micros, sent) = print_timed(dots, Profile { recovery: 1600 })
+  expect sent == ["0 to 1 at 400", "move", "41 to 43 at 200", "move", "63 to 63 at 100"]
+  expect micros == 72_800
+}

@@ -54,6 +54,14 @@ test "if the lock file is deleted during a load, only the second program goes on
   expect shown(open()) == "A complete"
 }
 
+test "if the lock file is deleted during a pass, the form is finished but listed as spoiled" {
+  var queue = queue_of("A B"), desk = Desk {}
+  visit = Visit { meddling: :delete_lock }
+  expect desk.print_with(edit queue, :visit(visit), "A", :first_pass) == was_moved
+  expect desk.commands() == "home load pass feed(9) pass" and desk.sheets() == "A"
+  expect shown(open()) == "A spoiled, B waiting"
+}
+
 // Opens the queue and prints what it can, and then notes the sheets in a file.
 fn print_to(record: Str) {
   var driver = Driver.new(), simulator = Simulator.new()

@@ -5,6 +5,7 @@ import ../dotmatrix { Bitmap, Driver, Form, Profile, TooLarge }
 import ../printer { Fault, Printer }
 import ../queue { Queue, QueueError, Refused }
 import ../samples { Figures, Recorder, Sketch, struck_dots }
+import ../simulator { Simulator }
 import ./helpers/desk { Desk, Stage, commands_for }
 import ./helpers/direct { compare_with_direct, sketched }
 import ./helpers/fixtures { after_stop, count_files, forms, open, queue_of, shown, wide }
@@ -104,7 +105,7 @@ test "a form with no dots uses a sheet, and a stop never spoils it" {
   expect not desk.simulator.sheets.is_empty() and desk.simulator.passes == 0
 }
 
-test "a waiting form that's larger than the driver's paper stops the printing before it starts"
+test "a waiting form that's wider than the driver's paper stops the printing before it starts"
     with Printer = Recorder {} {
   var queue = open(profile: Profile { columns: 961 })
   var wide_driver = Driver.new(Profile { columns: 961 }), driver = Driver.new()
@@ -114,6 +115,21 @@ test "a waiting form that's larger than the driver's paper stops the printing be
   expect queue.print(edit driver) fails TooLarge { at: 1, name: "W" }
   expect Printer.sent == ["home", "load", "eject"]
   expect shown(queue) == "V complete, A waiting, W waiting"
+}
+
+test "a waiting form that's taller than the driver's paper isn't printed, but one that just fits is"
+    with Printer = Simulator.new() {
+  var queue = queue_of("A"), driver = Driver.new(Profile { rows: 9 })
+  expect queue.print(edit driver) fails TooLarge(refused)
+    and refused.at == 0
+    and "{refused}" == "A is larger than the paper, so nothing was printed"
+  expect Printer.run never called
+  expect shown(queue) == "A waiting"
+
+  driver = Driver.new(Profile { rows: 10 })
+  queue.print(edit driver)
+  expect shown(queue) == "A complete"
+    and Printer.sheets.map(struck_dots) == [Set.of([(0, 0), (0, 9)])]
 }
 
 test "a fault at any command is reported as it is without a queue, and the list agrees" {
