@@ -10,10 +10,11 @@ import ./dotmatrix { Driver, Form, Reprint, Stopped, TooLarge }
 import ./plan/link { has_met_fault, is_what_went_wrong }
 import ./printer { Fault, Printer, Profile }
 import ./spool/contents { Entry, Progress }
+import ./spool/errors
 import ./spool/folder { Folder }
 
 pub type Status = contents.Status
-pub type QueueError = folder.QueueError
+pub type QueueError = errors.QueueError
 
 // A form in the queue, and how many of its copies have been marked as voided.
 pub data QueuedForm { name: Text, voided: Size, status: Status }

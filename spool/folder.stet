@@ -13,37 +13,14 @@ import bytes { Bytes }
 import crc
 import grants { Writable }
 import io
-import system { Disk }
 import ../bitmap { Bitmap }
 import ./contents { Entry, Progress, SavedFile }
+import ./disk { list_names, read_file, write_new }
+import ./errors { QueueError, reading, saving }
+import ./lock { Lock, lock_name }
 
-const lock_name = "dotmatrix.lock"
 const progress_name = "dotmatrix.progress"
 const draft_name = "dotmatrix.draft"
-
-pub type QueueError =
-  | in_use
-  | not_a_queue
-  | damaged(Text)  // The name of the file that's missing or wrong.
-  | unreadable(io.Error)
-  | not_saved(io.Error)
-  | moved   // The folder or its lock file is no longer the one that was opened.
-  | closed  // An earlier call failed with one of the four above.
-
-QueueError is Shown {
-  fn text(self) -> Text {
-    match self {
-      :in_use => "the queue is already open"
-      :not_a_queue => "there's something else in the queue's place"
-      :damaged(name) => "the queue is damaged: {name} is missing or has been changed"
-      :unreadable(cause) => "the queue couldn't be read: {cause}"
-      :not_saved(cause) => "the queue couldn't be saved, and has to be opened again: {cause}"
-      :moved => "the queue's folder or its lock file was moved, replaced or deleted, "
-        + "so the queue has to be opened again"
-      :closed => "the queue has to be opened again"
-    }
-  }
-}
 
 // What the progress file holds, before its checksum.
 data Root { list: SavedFile, progress: Progress }
@@ -51,11 +28,9 @@ Root is Bytes { is_saved = true }
 
 data Entries is Bytes { entries: List<Entry> }
 
-// The locked file, and the folder that it was in.
-type Lock { file: io.File, folder: io.Stat }
-
-// The entries and the progress are only changed here once they have been saved. Each method takes
-// the lock out, and only puts it back if all goes well, so any failure closes the queue.
+// The entries and the progress are only changed here once they have been saved. Each use of the
+// disk goes between `begin_unless_moved` and `finish_unless_moved`, which notice a moved folder or
+// lock file.
 //
 // The three methods that printing uses wait for the disk in `as_cleanup`. A cancel only stops the
 // printer's next command, and what has reached the paper by then still has to be saved.
@@ -72,7 +47,8 @@ pub unique type Folder {
 pub spec fn Folder.is_open(self) -> Bool { @lock is not none }
 
 pub fn Folder.open(take place: Writable) -> Folder fails QueueError {
-  lock = lock_folder(edit place)
+  check_place(place)
+  lock = Lock.acquire(edit place)
   names = list_names(place)
   if not names.has(progress_name) { create(edit place, names) }
 
@@ -114,11 +90,11 @@ pub fn Folder.check_open(self) fails QueueError {
 pub fn Folder.write_dots(edit self, dots: Bitmap) -> SavedFile fails QueueError {
   claim @is_open() == succeeds and @entries == old @entries and @progress == old @progress
 
-  lock = @take_lock()
+  lock = @begin_unless_moved()
   encoded = dots.encode()
   file = @next_file(encoded)
   saving(() => write_new(edit @place, dots_name(file), encoded))
-  @put_back(lock)
+  @finish_unless_moved(lock)
   file
 }
 
@@ -128,7 +104,7 @@ pub fn Folder.save_list(edit self, take entries: List<Entry>, progress: Progress
   claim @is_open() == succeeds
   claim if succeeds { @entries == old entries and @progress == progress }
 
-  lock = @take_lock()
+  lock = @begin_unless_moved()
   saved = Entries { entries }
   encoded = bytes.encode(saved)
   list = @next_file(encoded)
@@ -137,7 +113,7 @@ pub fn Folder.save_list(edit self, take entries: List<Entry>, progress: Progress
     @place.remove(list_name(@list))
   })
 
-  @put_back(lock)
+  @finish_unless_moved(lock)
   (@entries, @progress, @list) = (saved.entries, progress, list)
 }
 
@@ -147,9 +123,9 @@ pub fn Folder.save_progress(edit self, progress: Progress) fails QueueError {
   claim @is_open() == succeeds and @entries == old @entries
   claim @progress == if succeeds { progress } else { old @progress }
 
-  lock = @take_lock()
+  lock = @begin_unless_moved()
   as_cleanup(() => saving(() => replace_root(edit @place, Root { list: @list, progress })))
-  @put_back(lock)
+  @finish_unless_moved(lock)
   @progress = progress
 }
 
@@ -161,31 +137,32 @@ pub fn Folder.read_dots(edit self, entry: Entry) -> Bitmap fails QueueError {
 
   claim @is_open() == succeeds and @entries == old @entries and @progress == old @progress
 
-  lock = @take_lock()
+  lock = @begin_unless_moved()
   name = dots_name(entry.dots)
   dots = Bitmap.decode(as_cleanup(() => read_checked(@place, name, entry.dots.checksum)))
     else fail QueueError.damaged(name)
   if dots.width != entry.width or dots.height != entry.height { fail QueueError.damaged(name) }
-  @put_back(lock)
+  @finish_unless_moved(lock)
   dots
 }
 
 pub fn Folder.delete_dots(edit self, file: SavedFile) fails QueueError {
   claim @is_open() == succeeds and @entries == old @entries and @progress == old @progress
 
-  lock = @take_lock()
+  lock = @begin_unless_moved()
   as_cleanup(() => saving(() => @place.remove(dots_name(file))))
-  @put_back(lock)
+  @finish_unless_moved(lock)
 }
 
-fn Folder.take_lock(edit self) -> Lock fails QueueError {
+// The lock is taken out of the Folder until the work is finished, so any failure closes the queue.
+fn Folder.begin_unless_moved(edit self) -> Lock fails QueueError {
   lock = @lock.take() else fail QueueError.closed
   lock.check_in_place(@place)
   lock
 }
 
 // If the folder was moved during the work, some of it went astray, so nothing may rely on it.
-fn Folder.put_back(edit self, take lock: Lock) fails QueueError {
+fn Folder.finish_unless_moved(edit self, take lock: Lock) fails QueueError {
   lock.check_in_place(@place)
   @lock = lock
 }
@@ -195,44 +172,23 @@ fn Folder.next_file(edit self, contents: [u8]) -> SavedFile {
   SavedFile { number: @last_number, checksum: checksum(contents) }
 }
 
-// The system drops the lock when its file is closed, however the program ends.
-fn lock_folder(edit place: Writable) -> Lock fails QueueError {
-  if reading(() => place.readable.stat(".")) is some(found) {
-    if found.kind is not :folder { fail QueueError.not_a_queue }
-    names = list_names(place)
-    if not names.is_empty() and not names.has(lock_name) {
-      if not names.has(progress_name) { fail QueueError.not_a_queue }
-
-      // A damaged queue is left as it is, so only a sound one gets a new lock file. But if another
-      // program has made one meanwhile, what looked like damage may have been its work.
-      _ = read_queue(place) catch problem {
-        if not list_names(place).has(lock_name) { fail problem }
-      }
-    }
-  }
-
-  saving(() => place.make_folders("."))
-  file = saving(() => place.open(lock_name, :open_or_create, none))
-  folder = reading(() => place.readable.stat(".")) else fail QueueError.moved
-  match Disk.lock(file.handle, 0, 1, :exclusive) {
-    :done => Lock { file, folder }
-    :failed(:busy) => fail QueueError.in_use
-    :failed(reason) => fail QueueError.unreadable(file.error(reason))
-  }
+// The lock file is only made in a place that's missing, empty or a queue, so that any other is left
+// as it is.
+fn check_place(place: Writable) fails QueueError {
+  found = reading(() => place.readable.stat(".")) else return
+  if found.kind is not :folder { fail QueueError.not_a_queue }
+  names = list_names(place)
+  if names.is_empty() or names.has(lock_name) { return }
+  if not names.has(progress_name) { fail QueueError.not_a_queue }
+  check_sound_without_lock(place)
 }
 
-// Files are reached by the folder's path, but a lock stays with its file. So it only keeps other
-// programs out for as long as that path leads to it.
-fn Lock.check_in_place(self, place: Writable) fails QueueError {
-  is_in_place = reading(() => {
-    leads_to(place, ".", @folder) and leads_to(place, lock_name, @file.stat())
-  })
-
-  if not is_in_place { fail QueueError.moved }
-}
-
-fn leads_to(place: Writable, name: Str, expected: io.Stat) -> Bool fails io.Error {
-  place.readable.stat(name) is some(found) and found.is_same_file(expected)
+// A damaged queue is left as it is, so only a sound one gets a new lock file. But if another
+// program has made one meanwhile, what looked like damage may have been its work.
+fn check_sound_without_lock(place: Writable) fails QueueError {
+  _ = read_queue(place) catch problem {
+    if not list_names(place).has(lock_name) { fail problem }
+  }
 }
 
 // Makes an empty queue, in a folder that has these files and no progress file.
@@ -310,37 +266,4 @@ fn read_checked(place: Writable, name: Str, expected: u64) -> List<u8> fails Que
   contents = read_file(place, name)
   if checksum(contents) != expected { fail QueueError.damaged(name) }
   contents
-}
-
-fn read_file(place: Writable, name: Str) -> List<u8> fails QueueError {
-  place.readable.read(name) catch cause {
-    if cause.reason is :missing | :is_folder { fail QueueError.damaged(name) }
-    fail QueueError.unreadable(cause)
-  }
-}
-
-fn list_names(place: Writable) -> List<Text> fails QueueError {
-  reading(() => place.readable.list_names("."))
-}
-
-// The file's contents are durable when this returns, but not yet its name. `Writable.save` would
-// sync the folder for each form, and a stop could leave its dots under a hidden name.
-fn write_new(edit place: Writable, name: Str, contents: [u8]) fails io.Error {
-  // A stray with this name is never written to, as it may be longer, or a link to a file in use.
-  file = place.open(name, :create_new, none) catch io.Error { reason: :exists, .. } {
-    place.remove(name, durable: false)
-    place.open(name, :create_new, none)
-  }
-
-  file.write_at(0, contents)
-  file.sync()
-  file.close()
-}
-
-fn reading<T: Owned>(work: fn() -> T fails io.Error) -> T fails QueueError {
-  work() catch cause { fail QueueError.unreadable(cause) }
-}
-
-fn saving<T: Owned>(work: fn() -> T fails io.Error) -> T fails QueueError {
-  work() catch cause { fail QueueError.not_saved(cause) }
 }
