@@ -68,6 +68,11 @@ pub fn firings_of(strokes: [Stroke], direction: Direction) -> List<Firing> {
   firings
 }
 
+// Makes a firing of each column and its pins.
+pub fn at_columns(columns: [(Int, u8)]) -> List<Firing> {
+  columns.map(((column, pins)) => Firing { position: i16(4 * column), pins })
+}
+
 pub fn pins_recover(firings: [Firing], pace: Int, recovery: Int) -> Bool {
   for at, later in firings {
     for earlier in firings[..at] {

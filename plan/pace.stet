@@ -1,8 +1,8 @@
-// Decides how fast the carriage crosses a line.
-import ../printer { Direction, Firing, Pace, Profile, pin_count, steps_per_column }
+// Decides how fast the carriage can cross some firings, which depends on the pins' recovery.
+import ../printer { Direction, Firing, Pace, Profile, steps_per_column }
 import ./model { apart, is_in_order, lets_pins_recover }
 
-type Steps = Int where 0 <= it < 1 << 16
+pub type Steps = Int where 0 <= it < 1 << 16
 
 // The steps from one firing to another.
 pub fn distance(a: Firing, b: Firing) -> Steps { (Int(a.position) - Int(b.position)).abs() }
@@ -16,52 +16,19 @@ pub spec fn is_spaced(firings: [Firing]) -> Bool {
   }
 }
 
+// The firings never turn back, so two that are further apart in the list are so on the paper too.
+pub spec fn is_one_way(firings: [Firing]) -> Bool {
+  (every later in 0..firings.size {
+    every earlier in 0..later { firings[earlier].position < firings[later].position }
+  })
+    or every later in 0..firings.size {
+      every earlier in 0..later { firings[earlier].position > firings[later].position }
+    }
+}
+
 pub proof fn order_gives_spacing(firings: [Firing], direction: Direction) {
   require is_in_order(firings, direction)
-  claim is_spaced(firings)
-}
-
-// Returns how many firings come before the first gap that's quicker to skip than to cross at
-// `pace`.
-pub fn count_before_gap(firings: [Firing], pace: Pace, profile: Profile) -> Size {
-  claim min(1, firings.size) <= result <= firings.size
-
-  for at in 1..firings.size {
-    if is_worth_skipping(distance(firings[at - 1], firings[at]), pace, profile) { return at }
-  }
-
-  firings.size
-}
-
-// Returns how many firings go in the first run of a stretch whose pins call for `slowest`.
-//
-// The stretch falls into pieces at the gaps that are worth skipping at that pace. But a piece may
-// go faster by itself, and then it takes in the next ones for as long as they go at its pace too.
-pub fn count_in_run(firings: [Firing], slowest: Pace, profile: Profile) -> Size {
-  proved require is_spaced(firings)
-  claim min(1, firings.size) <= result <= firings.size
-
-  var size = count_before_gap(firings, slowest, profile)
-  if size == firings.size { return size }
-  pace = safe_pace(firings[..size], profile)
-  while size < firings.size {
-    if is_worth_skipping(distance(firings[size - 1], firings[size]), pace, profile) { break }
-    end = size + count_before_gap(firings[size..], slowest, profile)
-    if safe_pace(firings[size..end], profile) != pace { break }
-
-    // A pin has to recover across the gap too. Among any ten firings some pin fires twice, so no
-    // repeat from further back can be the closest.
-    if safe_pace(firings[max(size - pin_count, 0)..end], profile) != pace { break }
-    size = end
-  }
-
-  size
-}
-
-// To skip a gap is to stop, move and start again, and the new pass waits for every pin to recover.
-// A pace that's set by the recovery has been rounded up, which is no reason to stop at each column.
-fn is_worth_skipping(steps: Steps, pace: Pace, profile: Profile) -> Bool {
-  steps * (pace - profile.move_pace) > profile.start_time and steps * (pace - 1) >= profile.recovery
+  claim is_spaced(firings) and is_one_way(firings)
 }
 
 // Returns the fastest pace at which every pin recovers before it fires again. Slowing down once
@@ -76,6 +43,51 @@ pub fn safe_pace(firings: [Firing], profile: Profile) -> Pace {
   reach = profile.recovery.ceil_div(profile.fastest_pace)
   closest = closest_repeat(firings, u32(reach))
   if closest < reach { profile.recovery.ceil_div(closest) } else { profile.fastest_pace }
+}
+
+// No pin that fires before the firing at `middle` fires again too soon from there on.
+//
+// The loops end at the first firing that's far enough away. If each side is safe by itself, the
+// nearer ones share no pin, so there are nine at most.
+pub fn pins_recover_across(firings: [Firing], middle: Size, pace: Pace, profile: Profile) -> Bool {
+  proved require is_one_way(firings) and middle < firings.size
+  claim if result
+      and lets_pins_recover(firings[..middle], pace, profile.recovery)
+      and lets_pins_recover(firings[middle..], pace, profile.recovery) {
+    lets_pins_recover(firings, pace, profile.recovery)
+  }
+
+  for earlier in reverse 0..middle {
+    invariant every done in earlier..middle {
+      recovers_for(firings, done, middle, firings.size, pace, profile)
+    }
+
+    if distance(firings[earlier], firings[middle]) * pace >= profile.recovery { break }
+    for later in middle..firings.size {
+      invariant recovers_for(firings, earlier, middle, later, pace, profile)
+
+      if distance(firings[earlier], firings[later]) * pace >= profile.recovery { break }
+      if (firings[earlier].pins & firings[later].pins) != 0 { return false }
+    }
+  }
+
+  true
+}
+
+// The pins of the firing at `at` recover before any of the firings from `start` up to `end`.
+spec fn recovers_for(
+  firings: [Firing],
+  at: Int,
+  start: Int,
+  end: Int,
+  pace: Int,
+  profile: Profile,
+) -> Bool {
+  every later in start..end {
+    if (firings[at].pins & firings[later].pins) != 0 {
+      apart(firings[at], firings[later]) * pace >= profile.recovery
+    }
+  }
 }
 
 // Returns the least distance between two firings of one pin, or `reach` if that's less.

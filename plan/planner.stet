@@ -5,6 +5,7 @@ import ../bitmap { Bitmap }
 import ../printer {
   Direction, Fault, Firing, Heat, Micros, Pace, Pass, Position, Printer, Profile, pin_count,
 }
+import ./gaps { Run, are_safe_runs, end_of, write_runs }
 import ./heat { allowance, most_firings }
 import ./lines { find_lines, row_after, write_firings }
 import ./link { Link, counts_passes, ends_with_pass, has_met_fault, is_what_went_wrong }
@@ -12,7 +13,7 @@ import ./model {
   Sheet, State, apart, are_on_rail, hits, is_copy, is_in_order, is_unknown, lets_pins_recover,
   level_after, stays_cool, times_struck, unknown, wanted,
 }
-import ./pace { count_before_gap, count_in_run, order_gives_spacing, safe_pace }
+import ./pace { order_gives_spacing }
 import ./route { choose_directions }
 
 // What's known of the head. The real one is never hotter than `heat`, and all its pins will be
@@ -49,7 +50,7 @@ pub fn Head.print(edit self, dots: Bitmap, edit link: Link) fails Fault {
   profile = link.profile
   lines = find_lines(dots)
   directions = choose_directions(lines, @position, profile.offset)
-  var buffer = List.filled(dots.width, Firing { position: 0, pins: 0 }), row = 0
+  var buffer = List.filled(dots.width, Firing { position: 0, pins: 0 }), runs = List<Run>(), row = 0
   for at, line in lines {
     invariant @is_ready(link, row) and link.is_on_same_sheet(old link)
     invariant row <= row_after(lines, at)
@@ -65,17 +66,21 @@ pub fn Head.print(edit self, dots: Bitmap, edit link: Link) fails Fault {
     }
 
     count = write_firings(dots, line, directions[at], profile.offset, edit buffer)
-    @print_line(buffer[..count], directions[at], edit link)
+    proof order_gives_spacing(buffer[..count], directions[at])
+    write_runs(buffer[..count], profile, edit runs)
+    @print_line(buffer[..count], runs, directions[at], edit link)
     prove is_struck_above(line.row + pin_count, link.sheet(), dots, profile.offset)
   }
 }
 
-// Prints a line's firings, and moves across its wide gaps.
-fn Head.print_line(edit self, firings: [Firing], direction: Direction, edit link: Link)
+// Prints a line's firings run by run, and so skips the gaps between the runs.
+fn Head.print_line(edit self, firings: [Firing], runs: [Run], direction: Direction, edit link: Link)
     fails Fault {
   spec row = old link.state.row else 0
   proved require @is_ready(link, row) and is_in_order(firings, direction)
   proved require are_on_rail(firings, link.profile.columns)
+  proved require are_safe_runs(runs, firings, link.profile)
+    and end_of(runs, runs.size) == firings.size
   claim if succeeds { @is_ready(link, row) } else { is_unknown(link.state, link.profile) }
   claim link.is_on_same_sheet(old link)
   claim counts_passes(old link.passes, link.passes)
@@ -84,35 +89,25 @@ fn Head.print_line(edit self, firings: [Firing], direction: Direction, edit link
   claim if succeeds { has_struck(link, old link, firings, direction) }
   claim if succeeds and firings.size > 0 { ends_with_pass() }
 
-  // A stretch ends at a gap that's worth skipping at any pace. If its pins call for a slower pace,
-  // then its narrower gaps may be worth skipping too.
-  var done: Size = 0, stretch_end: Size = 0, pace = link.profile.fastest_pace
-  while done < firings.size {
+  for at, run in runs {
     invariant @is_ready(link, row) and link.is_on_same_sheet(old link)
-    invariant done <= stretch_end <= firings.size
-    invariant has_struck(link, old link, firings[..done], direction)
-    invariant done == 0 or ends_with_pass()
-    decreases firings.size - done
+    invariant has_struck(link, old link, firings[..end_of(runs, at)], direction)
+    invariant at == 0 or ends_with_pass()
 
-    if done == stretch_end {
-      stretch_end += count_before_gap(firings[done..], link.profile.fastest_pace, link.profile)
-      proof order_gives_spacing(firings[done..stretch_end], direction)
-      pace = safe_pace(firings[done..stretch_end], link.profile)
-    }
-
-    size = count_in_run(firings[done..stretch_end], pace, link.profile)
-    @print_run(firings[done..done + size], direction, edit link)
-    proof hits_add_up(firings, done, done + size, direction, link.profile.offset)
-    done += size
+    @print_run(firings[run.start..run.end], direction, run.pace, edit link)
+    proof hits_add_up(firings, run.start, run.end, direction, link.profile.offset)
   }
 }
 
-// Prints firings that have no wide gap, in as many passes as the heat calls for. The passes follow
-// one another in the same direction, so a split adds no travel.
-fn Head.print_run(edit self, firings: [Firing], direction: Direction, edit link: Link) fails Fault {
+// Prints a run in as many passes as the heat calls for. The passes follow one another in the same
+// direction, so a split adds no travel.
+fn Head.print_run(edit self, firings: [Firing], direction: Direction, pace: Pace, edit link: Link)
+    fails Fault {
   spec row = old link.state.row else 0
   proved require @is_ready(link, row) and is_in_order(firings, direction)
   proved require are_on_rail(firings, link.profile.columns)
+  proved require pace >= link.profile.fastest_pace
+    and lets_pins_recover(firings, pace, link.profile.recovery)
   claim if succeeds { @is_ready(link, row) } else { is_unknown(link.state, link.profile) }
   claim link.is_on_same_sheet(old link)
   claim counts_passes(old link.passes, link.passes)
@@ -121,8 +116,6 @@ fn Head.print_run(edit self, firings: [Firing], direction: Direction, edit link:
   claim if succeeds { has_struck(link, old link, firings, direction) }
   claim if succeeds and firings.size > 0 { ends_with_pass() }
 
-  proof order_gives_spacing(firings, direction)
-  pace = safe_pace(firings, link.profile)
   var done: Size = 0
   while done < firings.size {
     invariant @is_ready(link, row) and link.is_on_same_sheet(old link)

@@ -2,6 +2,7 @@ import ../dotmatrix { Driver, Form }
 import ../printer { Command, Printer }
 import ../samples { Figures, Recorder, Sketch, Stroke, firings_of, pins_recover, struck_dots }
 import ../simulator { Simulator }
+import ./pace { safe_pace }
 
 fn cold_head() -> Head { Head { position: 0, heat: 0, recovering: 0 } }
 
@@ -133,7 +134,9 @@ fn time_line(firings: [Firing], direction: Direction, profile: Profile) -> Stopw
   var head = Head { ..cold_head(), position: firings[0].position }
   var link = Link.new(Profile { ..profile, strike_heat: 0 })
   var watch = Stopwatch { profile, position: firings[0].position }
-  with Printer = edit watch { head.print_line(firings, direction, edit link) }
+  var runs = List<Run>()
+  write_runs(firings, profile, edit runs)
+  with Printer = edit watch { head.print_line(firings, runs, direction, edit link) }
   watch
 }
 
