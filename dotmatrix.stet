@@ -5,7 +5,9 @@
 pub module
 
 import ./bitmap
-import ./plan/link { Link, counts_passes, is_what_went_wrong }
+import ./plan/link {
+  Link, counts_passes, ends_with_pass, has_met_fault, has_sent_pass, is_what_went_wrong,
+}
 import ./plan/model { Sheet, is_copy, is_unknown }
 import ./plan/planner { Head }
 import ./printer { Printer }
@@ -57,7 +59,7 @@ pub unique type Driver { link: Link, head: Head? = none }
   }
 
 pub fn Driver.new(profile: Profile = Profile {}) -> Driver {
-  claim result.link.profile == profile
+  claim result.profile() == profile
 
   Driver { link: Link.new(profile) }
 }
@@ -67,31 +69,40 @@ pub fn Driver.new(profile: Profile = Profile {}) -> Driver {
 pub fn Driver.print(edit self, forms: [Form]) fails TooLarge | Stopped uses Printer {
   // The driver keeps its one link, which has seen every command so far.
   claim never uses Link.new
-  claim @link.profile == old @link.profile
+  claim @profile() == (old self).profile()
 
   // A batch is refused just when a form doesn't fit, and then the printer isn't touched.
-  claim (fails TooLarge(_)) == any form in forms { not fits(form, @link.profile) }
+  claim (fails TooLarge(_)) == any form in forms { not fits(form, @profile()) }
   claim if fails TooLarge(_) { Printer.run never called }
 
   // The refusal names the first form that doesn't fit.
   claim if fails TooLarge(refused) {
     forms.get(refused.at) is some(form)
       and refused.name == form.name
-      and not fits(form, @link.profile)
-      and every earlier in forms[..refused.at] { fits(earlier, @link.profile) }
+      and not fits(form, @profile())
+      and every earlier in forms[..refused.at] { fits(earlier, @profile()) }
   }
 
   // Nothing is sent after a fault, and every fault is reported.
-  claim before Printer.run(_) {
-    every Printer.run(_) returned answer { answer is :done }
-  }
-
-  claim (fails Stopped(_)) == any Printer.run(_) returned answer { answer is not :done }
+  claim before Printer.run(_) { not has_met_fault() }
+  claim (fails Stopped(_)) == has_met_fault()
   claim if fails Stopped(stopped) { is_what_went_wrong(stopped.fault) }
 
   // The forms are struck in order, and one counts as complete just when that has succeeded.
   claim before Driver.strike(_, dots) {
     Driver.strike.calls.size < forms.size and dots == forms[Driver.strike.calls.size].dots
+  }
+
+  // Each confirmed load is followed at once by its strike, so a form with no dots is complete then.
+  claim before Driver.strike(_, _) {
+    Driver.load.calls.size == Driver.strike.calls.size + 1
+      and last Printer.run(sent) returned answer
+      and sent is :load
+      and answer is :done
+  }
+
+  claim if fails Stopped(_) {
+    Driver.load.calls.size == Driver.strike.calls.size + (if Driver.load failed _ { 1 } else { 0 })
   }
 
   claim if succeeds {
@@ -121,12 +132,12 @@ pub fn Driver.print(edit self, forms: [Form]) fails TooLarge | Stopped uses Prin
   // exactly once, in its place, and nothing else was.
   claim if succeeds {
     @sheets().size == earlier.size + forms.size
-      and has_copies(@sheets(), earlier.size, forms, @link.profile)
+      and has_copies(@sheets(), earlier.size, forms, @profile())
   }
 
   claim if fails Stopped(stopped) {
     stopped.completed <= forms.size
-      and has_copies(@sheets(), earlier.size, forms[..stopped.completed], @link.profile)
+      and has_copies(@sheets(), earlier.size, forms[..stopped.completed], @profile())
   }
 
   // At most one more sheet was loaded, and it's called spoiled just if it was sent a pass.
@@ -138,18 +149,22 @@ pub fn Driver.print(edit self, forms: [Form]) fails TooLarge | Stopped uses Prin
   }
 
   for at, form in forms {
-    if not @link.profile.takes(form.dots.width, form.dots.height) {
+    if not @profile().takes(form.dots.width, form.dots.height) {
       fail TooLarge { at, name: form.name }
     }
   }
 
   for at, form in forms {
     invariant earlier.is_prefix_of(@sheets()) and @sheets().size == earlier.size + at
-    invariant has_copies(@sheets(), earlier.size, forms[..at], @link.profile)
+    invariant has_copies(@sheets(), earlier.size, forms[..at], @profile())
 
-    earlier_passes = @link.passes
+    @load() catch fault {
+      fail Stopped { fault, completed: at, reprint: :unstarted(form.name) }
+    }
+
+    earlier_passes = @passes()
     @strike(form.dots) catch fault {
-      is_marked = @link.passes > earlier_passes
+      is_marked = @passes() > earlier_passes
       reprint: Reprint = if is_marked { :spoiled(form.name) } else { :unstarted(form.name) }
       fail Stopped { fault, completed: at, reprint }
     }
@@ -186,43 +201,21 @@ spec fn has_copies(sheets: [Sheet], first: Int, forms: [Form], profile: Profile)
   }
 }
 
-// Loads a fresh form and strikes its dots.
-fn Driver.strike(edit self, dots: Bitmap) fails Fault {
-  proved require dots.width <= @link.profile.columns
-
-  // No dot is struck until a fresh form is in, and no pass goes unnoted.
-  claim before Printer.run(command) {
-    if command is :pass(_) {
-      any Printer.run(sent) returned answer { sent is :load and answer is :done }
-    }
-  }
-
-  claim counts_passes(old @link.passes, @link.passes)
-  claim fails == any Printer.run(_) returned answer { answer is not :done }
-  claim if fails fault { is_what_went_wrong(fault) }
-
-  // Nothing follows the last pass, since a fault then would have a finished form asked for again.
-  claim if succeeds {
-    last Printer.run(sent) returned _ and sent is :pass(_) | :load
-  }
-
-  // Only a fresh sheet is struck, and if all goes well it's a copy of the form.
-  spec earlier = (old self).sheets()
-  claim earlier.is_prefix_of(@sheets()) and @sheets().size <= earlier.size + 1
-  claim @link.passes - old @link.passes
-    == if @sheets().size > earlier.size { @link.sheet().passes.size } else { 0 }
-  claim if succeeds {
-    @sheets().size > earlier.size and is_copy(@link.sheet(), dots, @link.profile.offset)
-  }
-
-  @load()
-  @fill(dots)
-}
-
-// The three steps of printing a form are `load`, `fill` and `eject`. The head is only put back if a
-// step goes well, since a fault leaves its position and heat unknown.
+// Printing a form takes three steps, `load`, `strike` and `eject`, with or without a queue. The
+// head is only put back if a step goes well, since a fault leaves its position and heat unknown.
 internal fn Driver.load(edit self) fails Fault {
   claim if succeeds { @has_fresh_form() }
+  claim fails == has_met_fault()
+  claim if fails fault { is_what_went_wrong(fault) }
+
+  // No dot is struck, and nothing follows the load, which is all that a form with no dots needs.
+  claim not has_sent_pass() and @passes() == (old self).passes()
+  claim if succeeds { last Printer.run(sent) returned _ and sent is :load }
+
+  // There's one more sheet at most, which is blank, and the earlier ones are as they were.
+  spec earlier = (old self).sheets()
+  claim earlier.is_prefix_of(@sheets()) and @sheets().size <= earlier.size + 1
+  claim if @sheets().size > earlier.size { @link.sheet().passes.is_empty() } else { fails }
 
   var head = @head.take() else {
     @link.send(:home)
@@ -234,8 +227,20 @@ internal fn Driver.load(edit self) fails Fault {
 }
 
 // Strikes the dots on the form that has just been loaded.
-internal fn Driver.fill(edit self, dots: Bitmap) fails Fault {
-  proved require @has_fresh_form() and dots.width <= @link.profile.columns
+internal fn Driver.strike(edit self, dots: Bitmap) fails Fault {
+  // No dot is struck until a fresh form is in.
+  proved require @has_fresh_form() and dots.width <= @profile().columns
+
+  // No pass goes unnoted.
+  claim counts_passes((old self).passes(), @passes())
+  claim fails == has_met_fault()
+  claim if fails fault { is_what_went_wrong(fault) }
+
+  // Nothing follows the last pass, since a fault then would have a finished form asked for again.
+  claim if succeeds { ends_with_pass() or Printer.run never called }
+
+  // Only that sheet is struck, and if all goes well it's a copy of the form.
+  claim @link.is_on_same_sheet(old @link)
   claim if succeeds { @holds_copy_of(dots) }
 
   var head = @head.take() else panic("no form has been loaded")
@@ -253,7 +258,7 @@ internal fn Driver.eject(edit self) fails Fault {
 
 // The form that was loaded last has each of these dots exactly once, and no other.
 internal spec fn Driver.holds_copy_of(self, dots: Bitmap) -> Bool {
-  @sheets().size > 0 and is_copy(@link.sheet(), dots, @link.profile.offset)
+  @sheets().size > 0 and is_copy(@link.sheet(), dots, @profile().offset)
 }
 
 spec fn Driver.has_fresh_form(self) -> Bool {

@@ -7,7 +7,7 @@ pub module
 
 import grants { Writable }
 import ./dotmatrix { Driver, Form, Reprint, Stopped, TooLarge }
-import ./plan/link { has_met_fault, is_what_went_wrong }
+import ./plan/link { has_met_fault, has_sent_pass, is_what_went_wrong }
 import ./printer { Fault, Printer, Profile }
 import ./spool/contents { Entry, Progress }
 import ./spool/errors
@@ -254,7 +254,7 @@ fn Queue.print_next(edit self, edit driver: Driver) fails Fault | QueueError {
   if not dots.is_blank() {
     @folder.save_progress(Progress { completed: at, spoiled: at })
     earlier_passes = driver.passes()
-    driver.fill(dots) catch fault {
+    driver.strike(dots) catch fault {
       if driver.passes() == earlier_passes { @folder.save_progress(Progress { completed: at }) }
       fail fault
     }
@@ -269,10 +269,6 @@ spec fn is_saved_as(status: Status, at: Int) -> Bool {
   last Folder.save_progress(_, saved) returned _ and saved.status_of(at) == status
 }
 
-spec fn has_sent_pass() -> Bool {
-  any Printer.run(sent) returned _ { sent is :pass(_) }
-}
-
 spec fn has_disk_failed() -> Bool {
   Folder.save_progress failed _ or Folder.read_dots failed _ or Folder.delete_dots failed _
 }
@@ -281,7 +277,7 @@ spec fn has_disk_failed() -> Bool {
 spec fn has_struck_dots_read() -> Bool {
   any Folder.read_dots(_, _) returned dots {
     dots.is_blank() and not has_sent_pass()
-      or any Driver.fill(driver, struck) returned _ {
+      or any Driver.strike(driver, struck) returned _ {
         struck == dots and driver.holds_copy_of(dots)
       }
   }

@@ -63,7 +63,11 @@ pub spec fn Link.is_on_same_sheet(self, before: Link) -> Bool {
 
 // The link's count has gone up from `before` to `after` just if a pass has been sent.
 pub spec fn counts_passes(before: Int, after: Int) -> Bool {
-  after >= before and (after > before) == any Printer.run(sent) returned _ { sent is :pass(_) }
+  after >= before and (after > before) == has_sent_pass()
+}
+
+pub spec fn has_sent_pass() -> Bool {
+  any Printer.run(sent) returned _ { sent is :pass(_) }
 }
 
 pub spec fn has_met_fault() -> Bool {
