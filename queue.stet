@@ -310,7 +310,7 @@ pub fn Queue.mark_voided(edit self, name: Str) fails Refused | QueueError uses f
   @folder.save_list(entries, Progress { ..@folder.progress, spoiled: none })
 }
 
-// Moves a form ahead of every other that's still to be printed. This changes no form's status,
+// Puts a form ahead of every other that's still to be printed. This changes no form's status,
 // since a complete or spoiled one that waited again would get a second copy.
 pub fn Queue.put_next(edit self, name: Str) fails Refused | QueueError uses files {
   // The named form goes just behind the complete ones. The others keep their order, and every form
@@ -345,7 +345,7 @@ pub fn Queue.put_next(edit self, name: Str) fails Refused | QueueError uses file
   claim Folder.save_list.calls.size <= 1
   claim if fails Refused(_) or earlier.get(first)?.name == name { Folder.save_list never called }
 
-  // A form that's still to be printed is moved, unless the disk fails.
+  // A form that's still to be printed is put next, unless the disk fails.
   claim if fails QueueError(_) { not (old @folder).is_open() or Folder.save_list failed _ }
   claim if fails Refused(refused) {
     refused == :unknown(name) and not is_taken(name, earlier, [])

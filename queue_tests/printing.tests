@@ -133,7 +133,7 @@ test "a waiting form that's taller than the driver's paper isn't printed, but on
 }
 
 test "a fault at any command is reported as it is without a queue, and the list agrees" {
-  // The low form has a feed and a move between its load and its first pass.
+  // The low form has a feed and a carriage move between its load and its first pass.
   low = Form { name: "Low", dots: Bitmap.from_picture(["", "..#"]) }
   blank = Form { name: "Blank", dots: Bitmap.blank(2, 2) }
   batch = [low, blank] + forms("A")

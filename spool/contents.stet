@@ -47,6 +47,6 @@ pub fn Progress.without(self, at: Size) -> Progress {
 // Every form keeps its status when the one at this position goes just behind the complete ones.
 pub fn Progress.with_next(self, at: Size) -> Progress {
   spoiled = @spoiled else return self
-  moved = if spoiled == at { @completed } else if spoiled < at { spoiled + 1 } else { spoiled }
-  Progress { ..self, spoiled: moved }
+  now = if spoiled == at { @completed } else if spoiled < at { spoiled + 1 } else { spoiled }
+  Progress { ..self, spoiled: now }
 }

@@ -45,7 +45,7 @@ fn print_noise(folder: Path, title: Str, profile: Profile, count: Size) {
   opened = Clock.monotonic()
   urgent = forms[count - 1].name
   queue.put_next(urgent)
-  moved = Clock.monotonic()
+  reordered = Clock.monotonic()
   var driver = Driver.new(profile), counter = Counter {}
   with Printer = edit counter { queue.print(edit driver) }
   printed = Clock.monotonic()
@@ -57,8 +57,8 @@ fn print_noise(folder: Path, title: Str, profile: Profile, count: Size) {
   if not is_right { fail WrongResult { title } }
   Console.print(
     "{title}: added in {(added - started).ms()} ms, opened in {(opened - added).ms()} ms, "
-      + "the last put next in {(moved - opened).micros()} us, "
-      + "and printed in {(printed - moved).micros() / count} us for each form"
+      + "the last put next in {(reordered - opened).micros()} us, "
+      + "and printed in {(printed - reordered).micros() / count} us for each form"
   )
 }
 
