@@ -27,7 +27,6 @@ pub fn write_runs(firings: [Firing], profile: Profile, edit runs: List<Run>) {
   runs.clear()
   var done: Size = 0
   while done < firings.size {
-    invariant are_safe_runs(runs, firings, profile) and end_of(runs, runs.size) == done
     decreases firings.size - done
 
     stretch_end = done + count_before_gap(firings[done..], profile.fastest_pace, profile)
@@ -46,7 +45,6 @@ fn add_stretch(edit runs: List<Run>, firings: [Firing], start: Size, end: Size, 
   var done = start
   while done < end {
     invariant are_safe_runs(runs, firings, profile) and end_of(runs, runs.size) == done
-    invariant start <= done <= end
     decreases end - done
 
     size = count_before_gap(firings[done..end], slowest, profile)

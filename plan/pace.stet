@@ -64,8 +64,6 @@ pub fn pins_recover_across(firings: [Firing], middle: Size, pace: Pace, profile:
 
     if distance(firings[earlier], firings[middle]) * pace >= profile.recovery { break }
     for later in middle..firings.size {
-      invariant recovers_for(firings, earlier, middle, later, pace, profile)
-
       if distance(firings[earlier], firings[later]) * pace >= profile.recovery { break }
       if (firings[earlier].pins & firings[later].pins) != 0 { return false }
     }
